@@ -1,0 +1,174 @@
+// Turns a reading each second into a verdict: is the server healthy, slow, stuck or off?
+// None of this is saved, so a board that restarts begins every wait again.
+must not panic
+
+import ./signals { Reading, Stage }
+import ./timings { Timings }
+
+// A boot has only succeeded after this long with no gap in the heartbeat.
+const probation = 5 * 60
+const max_heartbeat_gap = 30
+
+// A server is busy if its power draw has swung this recently, and that earns it extra time.
+const busy_window = 30
+const busy_grace = 30 * 60
+
+// Lets the power supply drain before it's switched on again.
+const off_time = 30
+
+const max_unfinished_boots = 3
+const long_disk_check = 5 * 60
+
+pub type Symptom =
+  | silent   // no progress, and a flat power draw
+  | busy     // no progress, but the power draw swings
+  | moving   // progress, in a stage that's taking a long time
+  | looping  // it keeps restarting
+
+pub type Verdict =
+  | undecided
+  | healthy
+  | slow(Symptom)
+  | stuck(Symptom)
+  | shut_down    // a person is shutting it down, or has
+  | off          // and nobody meant it to stay off
+  | unexplained  // it's off, and an outage has wiped the signs of why
+
+// The counts of seconds stop at 65,535, which is beyond every wait.
+pub type Watch {
+  pub readonly latest: Reading? = none,
+  pub readonly quiet: u16 = 0,     // since the last sign of progress
+  pub readonly in_stage: u16 = 0,  // since this stage began
+  pub readonly steady: u16 = 0,    // of unbroken heartbeat
+  flat: u16 = 0,                   // since the power draw last swung
+  furthest: u8 = 0,                // the code at the last sign of progress
+  unfinished_boots: u8 = 0,
+  // This boot's timings so far, if the board saw it begin and nothing has ended it.
+  pub readonly boot: Timings? = none,
+}
+
+pub fn Watch.new() -> Watch { Watch {} }
+
+// Whether a disk check has shown any sign of life between two readings.
+pub spec fn check_shows_progress(previous: Reading?, reading: Reading) -> Bool {
+  last = previous else return true
+  reading.code != last.code
+    or reading.heartbeat
+    or not last.is_on()
+    or (Int(reading.milliamps) - Int(last.milliamps)).abs() >= 150
+}
+
+pub fn Watch.observe(edit self, reading: Reading) {
+  claim @latest == reading
+
+  // `quiet` never overstates how long a disk check has been still.
+  claim @quiet <= old @quiet + 1
+  claim if reading.is_on()
+      and reading.stage() is :disk_check
+      and check_shows_progress(old @latest, reading) {
+    @quiet == 0
+  }
+
+  // Nor does `steady` overstate how long the server has been up.
+  claim @steady <= old @steady + 1
+  claim if @steady > 0 {
+    reading.is_on() and reading.stage() is :running and @quiet <= 30
+  }
+
+  // A boot that ends in a loss of power or a restart takes its timings with it.
+  claim if not reading.is_on() { @boot is none }
+  claim if old @latest is some(last) and begins_boot(last, reading) {
+    @boot == Timings { laps: [1, 0, 0, 0] }
+  }
+
+  previous = replace(edit @latest, reading) else {
+    @quiet = 0
+    @steady = 0
+    @furthest = reading.code
+    @boot = none
+    return
+  }
+
+  stage = reading.stage()
+  is_new_boot = begins_boot(previous, reading)
+  if is_new_boot or @is_progress(previous, reading) {
+    @quiet = 0
+    @furthest = reading.code
+  } else {
+    @quiet = @quiet.saturating_add(1)
+  }
+
+  is_up = reading.is_on() and stage is :running and @quiet <= max_heartbeat_gap
+  @steady = if is_up { @steady.saturating_add(1) } else { 0 }
+  @flat = if reading.swings_from(previous) { 0 } else { @flat.saturating_add(1) }
+  @in_stage = if is_new_boot or stage != previous.stage() { 0 } else { @in_stage.saturating_add(1) }
+
+  if is_new_boot {
+    @unfinished_boots = @unfinished_boots.saturating_add(1)
+    @boot = Timings {}
+  }
+
+  if not reading.is_on() or stage is :stopping | :halting {
+    @unfinished_boots = 0
+    @boot = none
+  }
+
+  if @steady >= probation { @unfinished_boots = 0 }
+  if @boot is some(so_far) { @boot = so_far.with_second_in(stage) }
+}
+
+fn begins_boot(previous: Reading, reading: Reading) -> Bool {
+  reading.is_on()
+    and reading.stage() is :firmware
+    and (not previous.is_on() or reading.code < previous.code)
+}
+
+fn Watch.is_progress(self, previous: Reading, reading: Reading) -> Bool {
+  if reading.is_on() != previous.is_on() { return true }
+  if not reading.is_on() { return false }
+  match reading.stage() {
+    // A check may go back to the start for another pass, or work for a long time on one code.
+    :disk_check => {
+      reading.code != previous.code or reading.heartbeat or reading.swings_from(previous)
+    }
+    :running => reading.heartbeat or @furthest < Stage.running.first_code
+    // Codes that go round in a circle are a driver retrying, so only a new one counts.
+    else => reading.code > @furthest or previous.stage() is :disk_check
+  }
+}
+
+// `patience` is the seconds that the current stage may go without progress.
+pub fn Watch.verdict(self, patience: u16) -> Verdict {
+  reading = @latest else return :undecided
+  if reading.is_deliberate() { return :shut_down }
+  if not reading.is_on() {
+    if reading.code == signals.no_code { return :unexplained }
+    return if @quiet >= off_time { :off } else { :undecided }
+  }
+
+  stage = reading.stage()
+  if stage is :firmware and @unfinished_boots > max_unfinished_boots { return :stuck(:looping) }
+  if @quiet >= patience {
+    if @flat >= busy_window { return :stuck(:silent) }
+    return if @quiet - patience >= busy_grace { :stuck(:busy) } else { :slow(:busy) }
+  }
+
+  if stage is :running {
+    return if @steady >= probation and reading.heartbeat { :healthy } else { :undecided }
+  }
+
+  long_time = if stage is :disk_check { long_disk_check } else { patience }
+  if @quiet == 0 and @in_stage >= long_time { :slow(:moving) } else { :undecided }
+}
+
+// Gives up on the current boot, and gives whatever the board has just pressed time to work.
+pub fn Watch.start_over(edit self) {
+  @quiet = 0
+  @in_stage = 0
+  @steady = 0
+  @unfinished_boots = 0
+  @boot = none
+}
+
+// Hands over the boot's timings, so that they're only learned once.
+pub fn Watch.take_boot(edit self) -> Timings? { @boot.take() }
