@@ -1,0 +1,150 @@
+// All that the board remembers across a restart, and its layout in 252 bytes. Numbers are little
+// endian.
+//
+//   offset  size
+//        0     1  the layout's version, which is 1
+//        1     1  bits 0 to 4: the remedies tried. Bit 5: the spare image is selected
+//        2     1  the stance
+//        3     1  bits 0 to 6: the history's next slot. Bit 7: it's full
+//        4     4  the clock
+//        8    12  the allowance of power cuts
+//       20    12  the allowance of power-ons
+//       32     8  the learned timings
+//       40     4  unused
+//       44   208  the history's slots
+must not panic
+
+import ./allowance { Allowance, Time }
+import ./history { Entry, History, Slot }
+import ./signals { Image }
+import ./timings { Lap, Timings }
+
+pub const record_size = 252
+pub type Record = [u8; record_size]
+
+const version = 1
+const slots_offset = 44
+
+// What the board has tried since the server was last healthy.
+pub data Tried {
+  asking: Bool = false,
+  reset: Bool = false,
+  cut: Bool = false,
+  other_image: Bool = false,
+  power_on: Bool = false,
+}
+
+pub fn Tried.anything(self) -> Bool { self != Tried {} }
+
+// Stances are saved by their positions, so add new ones at the end.
+pub type Stance =
+  | watching
+  | cycling    // the board has tried to take the server down, and means to start it again
+  | at_limit   // it's waiting for the limit on power cycles
+  | left_off   // a person shut the server down
+  | found_off  // the server is off, and the board can't tell why
+
+pub data Memory {
+  // The board has no calendar. This counts the seconds that it has been awake, and goes back to its
+  // saved value after a restart, so it never runs ahead of real time.
+  clock: Time = 0,
+  cuts: Allowance = Allowance {},
+  starts: Allowance = Allowance {},
+  timings: Timings = Timings {},
+  tried: Tried = Tried {},
+  image: Image = :main,
+  stance: Stance = :watching,
+  history: History = History {},
+}
+
+pub fn Memory.encode(self) -> Record {
+  claim result.load_le32(4) == @clock
+  claim allowance_at(result, 8) == @cuts and allowance_at(result, 20) == @starts
+
+  var record = [u8(0); record_size]
+  for slot in 0..history.capacity {
+    record.store_le64(slots_offset + slot * history.entry_size, @history.slots[slot].pack())
+  }
+
+  record[0] = version
+  record[1] = bit(@tried.asking, 0)
+    | bit(@tried.reset, 1)
+    | bit(@tried.cut, 2)
+    | bit(@tried.other_image, 3)
+    | bit(@tried.power_on, 4)
+    | bit(@image is :spare, 5)
+  record[2] = u8(Int(@stance))
+  record[3] = u8(@history.next) | bit(@history.is_full, 7)
+  for i in 0..4 { record.store_le16(32 + 2 * i, u16(@timings.laps[i])) }
+  record.store_le32(4, u32(@clock))
+  store_allowance(edit record, 8, @cuts)
+  store_allowance(edit record, 20, @starts)
+  record
+}
+
+// Returns none if any field is out of its range.
+pub fn Memory.decode(record: Record) -> Memory? {
+  claim if result is some(memory) {
+    memory.clock == record.load_le32(4)
+      and memory.cuts == allowance_at(record, 8)
+      and memory.starts == allowance_at(record, 20)
+  }
+
+  if record[0] != version { return none }
+  flags = record[1]
+  var memory = Memory {
+    clock: try Time.of(record.load_le32(4)),
+    cuts: allowance_at(record, 8),
+    starts: allowance_at(record, 20),
+    tried: Tried {
+      asking: has_bit(flags, 0),
+      reset: has_bit(flags, 1),
+      cut: has_bit(flags, 2),
+      other_image: has_bit(flags, 3),
+      power_on: has_bit(flags, 4),
+    },
+    image: if has_bit(flags, 5) { :spare } else { :main },
+    stance: try Stance.all.get(record[2]),
+    history: History { next: try Slot.of(record[3] & 0x7F), is_full: has_bit(record[3], 7) },
+  }
+
+  for i in 0..4 {
+    memory.timings.laps[i] = try Lap.of(record.load_le16(32 + 2 * i))
+  }
+
+  for slot in 0..history.capacity {
+    word = record.load_le64(slots_offset + slot * history.entry_size)
+    memory.history.slots[slot] = try Entry.unpack(word)
+  }
+
+  memory
+}
+
+// A restart can't alter the clock or the allowances, which the limit on power cycles rests on.
+pub proof fn limit_survives_saving(memory: Memory) {
+  claim if Memory.decode(memory.encode()) is some(loaded) {
+    loaded.clock == memory.clock and loaded.cuts == memory.cuts and loaded.starts == memory.starts
+  }
+}
+
+fn store_allowance(edit record: Record, at: Int, stored: Allowance) {
+  require 0 <= at <= record_size - 12
+
+  record.store_le32(at, stored.free_at[0])
+  record.store_le32(at + 4, stored.free_at[1])
+  record.store_le32(at + 8, stored.free_at[2])
+}
+
+fn allowance_at(record: Record, at: Int) -> Allowance {
+  require 0 <= at <= record_size - 12
+
+  Allowance { free_at: [record.load_le32(at), record.load_le32(at + 4), record.load_le32(at + 8)] }
+}
+
+type Bit = Int where 0 <= it < 8
+
+fn bit(is_set: Bool, position: Bit) -> u8 {
+  if is_set { u8(1) << position } else { 0 }
+}
+
+fn has_bit(byte: u8, position: Bit) -> Bool { (byte >> position) & 1 == 1 }
