@@ -1,0 +1,96 @@
+import ./allowance { Allowance }
+import ./history { Entry }
+import ./sim/chip { Brownout, Chip }
+
+fn memory_at(clock: Int) -> Memory {
+  var state = Memory { clock, cuts: Allowance.exhausted(clock) }
+  state.history.add(Entry { at: u32(clock), event: :cut })
+  state
+}
+
+const earlier = memory_at(1000)
+const later = memory_at(2_000_000)
+
+// Saves with a brownout on the way, and then gives the chip its power back.
+fn try_save(edit eeprom: Chip, state: Memory, brownout: Brownout? = none) -> Bool {
+  eeprom.brownout = brownout
+  is_saved = with Eeprom = edit eeprom { save(state) }
+  eeprom.brownout = none
+  eeprom.interrupted = none
+  is_saved
+}
+
+fn contents(take eeprom: Chip) -> Contents {
+  with Eeprom = take eeprom { load() }
+}
+
+fn chip_holding(state: Memory) -> Chip {
+  var eeprom = Chip {}
+  expect try_save(edit eeprom, state)
+  eeprom
+}
+
+test "what's saved is loaded" (first: Memory, second: Memory) {
+  var eeprom = chip_holding(first)
+  expect try_save(edit eeprom, second)
+  expect contents(eeprom) == :saved(second)
+}
+
+test "a new chip is blank until its first copy is whole, and never damaged" {
+  for writes in 0..eeprom_size {
+    var eeprom = Chip {}
+    _ = try_save(edit eeprom, earlier, Brownout { writes, torn: 0x5A })
+    expect contents(eeprom) == if writes < copy_size { :blank } else { :saved(earlier) }
+  }
+}
+
+test "losing power at any byte of a save, and of the next start, leaves the old or the new" {
+  var finished = 0
+  for first_writes in 0..45 {
+    for second_writes in 0..65 {
+      var eeprom = chip_holding(earlier)
+      torn = u8.wrap(first_writes * 37 + second_writes)
+      is_saved = try_save(edit eeprom, later, Brownout { writes: first_writes, torn })
+      :saved(found) = contents(eeprom) else panic("the memory was lost")
+      expect found == later or (found == earlier and not is_saved)
+
+      // This is what a board does as it starts.
+      eeprom.brownout = Brownout { writes: second_writes, torn }
+      next = Memory { ..found, clock: 77 }
+      _ = with Eeprom = edit eeprom { save(found) and save(next) }
+      eeprom.interrupted = none
+      :saved(last) = contents(eeprom) else panic("the memory was lost at the next start")
+      expect last == found or last == next or (last == earlier and not is_saved)
+      if is_saved and last == next { finished += 1 }
+    }
+  }
+
+  expect finished > 0  // The loops reach past the last byte of both saves.
+}
+
+test "no flipped bit loses anything, and one in each copy is noticed" {
+  var original = chip_holding(earlier)
+  expect try_save(edit original, later)
+  for address in 0..eeprom_size {
+    for bit in 0..8 {
+      var eeprom = original
+      eeprom.bytes[address] ^= u8(1) << bit
+      expect contents(eeprom) == :saved(later)
+      eeprom.bytes[(address + copy_size) % eeprom_size] ^= u8(1) << bit
+      expect contents(eeprom) == :damaged
+    }
+  }
+}
+
+test "a worn-out chip fails the save, and keeps what it had" {
+  var eeprom = Chip { ..chip_holding(earlier), is_worn_out: true }
+  expect not try_save(edit eeprom, later)
+  expect contents(eeprom) == :saved(earlier)
+}
+
+test "a save writes only the bytes that changed" with Eeprom = Chip {} {
+  expect save(earlier)
+  first_writes = Eeprom.write.calls.size
+  expect save(Memory { ..earlier, clock: 1001 })
+  expect Eeprom.write.calls.size - first_writes == 2 * (1 + 4)
+}
