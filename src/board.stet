@@ -1,0 +1,283 @@
+// The board's firmware. `start` runs when it gets power, and `tick` once each second.
+//
+// Each decision is an entry in the history. It's saved first, and only then carried out.
+must not panic
+
+import ./allowance { Allowance, Time }
+import ./history { Entry, Event }
+import ./memory { Memory, Stance, Tried }
+import ./remedy { Room }
+import ./signals { Reading, Stage, Wires }
+import ./storage
+import ./watch { Symptom, Watch }
+
+// The clock is saved this often, so a restart sets it back by less than this.
+const checkpoint_interval = 10 * 60
+
+pub type Board {
+  pub readonly memory: Memory,
+  watch: Watch = Watch.new(),
+  // The stages whose slowness is already in the history, so that one wait makes one entry.
+  excused: [Bool; 8] = [false; 8],
+  // A board that can't save can't count its power cycles, so it does nothing until it restarts.
+  pub readonly has_stood_down: Bool = false,
+}
+
+// Returns the board, and the entry that records its start unless that couldn't be saved.
+pub fn start() -> (Board, Entry?) {
+  claim never allocates
+  claim Wires.tap_power never called, Wires.hold_power never called, Wires.pulse_reset never called
+  claim result.0.watch.quiet == 0 and result.0.watch.steady == 0 and result.0.watch.boot is none
+
+  // A restart gives back no power cycles, and nor does damage.
+  claim if last storage.load returned :saved(found) { keeps_limit(result.0.memory, found) }
+  claim if last storage.load returned :damaged {
+    keeps_limit(result.0.memory, Memory {
+      cuts: Allowance.exhausted(0),
+      starts: Allowance.exhausted(0),
+    })
+  }
+
+  var state = Memory {}, event = Event.first_start, is_mended = true
+  match storage.load() {
+    :blank => {}
+    :damaged => {
+      state.cuts = Allowance.exhausted(state.clock)
+      state.starts = Allowance.exhausted(state.clock)
+      event = :memory_lost
+    }
+    :saved(found) => {
+      is_mended = storage.save(found)
+      state = found
+      event = :restarted
+    }
+  }
+
+  entry = Entry { at: u32(state.clock), event, amount: 1 }
+  state.history.add(entry)
+  if not (is_mended and storage.save(state)) {
+    return (Board { memory: state, has_stood_down: true }, none)
+  }
+
+  Wires.select(state.image)
+  (Board { memory: state }, entry)
+}
+
+spec fn keeps_limit(state: Memory, earlier: Memory) -> Bool {
+  state.clock == earlier.clock and state.cuts == earlier.cuts and state.starts == earlier.starts
+}
+
+// Returns the entry that it added to the history, if any.
+pub fn Board.tick(edit self) -> Entry? {
+  claim never allocates
+  claim terminates
+
+  // It presses one thing at most, and only what `decide` chose and the EEPROM now holds.
+  claim Wires.tap_power.calls.size + Wires.hold_power.calls.size + Wires.pulse_reset.calls.size <= 1
+  claim before Wires.hold_power() {
+    any Board.decide(board, _) returned some(entry) { entry.event is :cut and is_saved(board) }
+  }
+
+  claim before Wires.tap_power() {
+    any Board.decide(board, _) returned some(entry) { taps_power(entry.event) and is_saved(board) }
+  }
+
+  claim before Wires.pulse_reset() {
+    any Board.decide(board, _) returned some(entry) { resets(entry.event) and is_saved(board) }
+  }
+
+  claim Board.decide.calls.size <= 1
+  claim before Board.decide(_, reading) { last Wires.read returned sensed and sensed == reading }
+
+  if @has_stood_down { return none }
+  decision = @decide(Wires.read())
+  if decision is none and @memory.clock % checkpoint_interval != 0 { return none }
+  if not storage.save(@memory) {
+    @has_stood_down = true
+    return none
+  }
+
+  entry = try decision
+  Wires.select(@memory.image)
+  match entry.event {
+    :asked | :powered_on | :power_restored => Wires.tap_power()
+    :reset | :chose_spare | :chose_main => Wires.pulse_reset()
+    :cut => Wires.hold_power()
+    else => {}
+  }
+
+  entry
+}
+
+spec fn is_saved(board: Board) -> Bool {
+  last storage.save(state) returned true and state == board.memory
+}
+
+spec fn taps_power(event: Event) -> Bool { event is :asked | :powered_on | :power_restored }
+
+spec fn resets(event: Event) -> Bool { event is :reset | :chose_spare | :chose_main }
+
+spec fn presses(decision: Entry?) -> Bool {
+  decision is some(entry)
+    and (entry.event is :cut or taps_power(entry.event) or resets(entry.event))
+}
+
+fn Board.decide(edit self, reading: Reading) -> Entry? {
+  // A disk check is only interrupted after an hour in which it has shown no progress.
+  claim @watch.quiet <= old @watch.quiet + 1
+  claim @watch.latest == reading
+  claim if reading.is_on() and reading.stage() is :disk_check {
+    if watch.check_shows_progress(old @watch.latest, reading) {
+      @watch.quiet == 0 and not presses(result)
+    } else if presses(result) {
+      old @watch.quiet + 1 >= 3600
+    } else {
+      true
+    }
+  }
+
+  // A deliberate shutdown is never undone, even once the signs of it have gone.
+  claim if reading.is_deliberate() or (old @memory.stance is :left_off and not reading.is_on()) {
+    not presses(result) and @memory.stance is :left_off
+  }
+
+  claim if reading.code == 0 and not reading.is_on() { not presses(result) }
+
+  // The timings only change after five minutes of health, and giving up on a boot discards its own.
+  claim if @memory.timings != old @memory.timings {
+    old @watch.steady + 1 >= 300
+      and reading.heartbeat
+      and reading.is_on()
+      and reading.stage() is :running
+      and old @watch.boot is not none
+  }
+
+  claim @watch.steady <= old @watch.steady + 1
+  claim if presses(result) { @watch.boot is none }
+
+  // Each cut and each power-on is within its allowance and is charged to it. Nothing else changes
+  // an allowance, and the clock can't jump ahead.
+  claim old @memory.clock <= @memory.clock <= old @memory.clock + 1
+  claim is_charged(old @memory.cuts, @memory.cuts, @memory.clock, result?.event is some(:cut))
+  claim is_charged(
+    old @memory.starts,
+    @memory.starts,
+    @memory.clock,
+    presses(result) and not reading.is_on(),
+  )
+
+  // After 136 years the clock stops, and so no allowance comes back.
+  if Time.of(@memory.clock + 1) is some(now) { @memory.clock = now }
+  @watch.observe(reading)
+  entry = try @respond(reading)
+  @memory.history.add(entry)
+  entry
+}
+
+spec fn is_charged(earlier: Allowance, later: Allowance, now: Time, is_used: Bool) -> Bool {
+  if is_used { earlier.has_room(now) and later == earlier.spent(now) } else { later == earlier }
+}
+
+fn Board.respond(edit self, reading: Reading) -> Entry? {
+  if @memory.stance is :left_off | :found_off and not reading.is_deliberate() {
+    if not reading.is_on() or reading.stage() is :stopping { return none }
+    return @take_stance(:watching, @entry(:resumed, reading))
+  }
+
+  is_unusual = @memory.tried.anything() or @memory.image is :spare
+  match @watch.verdict(@memory.timings.patience(reading.stage(), is_unusual)) {
+    :undecided => none
+    :healthy => @close_case(reading)
+    :slow(symptom) => @excuse(reading, symptom)
+    :stuck(symptom) => @intervene(reading, symptom)
+    :off => @power_on(reading)
+    :unexplained => @take_stance(:found_off, @entry(:found_off, reading))
+    :shut_down => {
+      // The owner may be about to mend things, so the next boot starts afresh.
+      @memory.tried = Tried {}
+      @memory.image = :main
+      @excused.fill(false)
+      @take_stance(:left_off, @entry(:left_off, reading))
+    }
+  }
+}
+
+fn Board.entry(
+  self,
+  event: Event,
+  reading: Reading,
+  symptom: Symptom? = none,
+  amount: u16 = 0,
+) -> Entry {
+  Entry { at: u32(@memory.clock), event, code: reading.code, symptom, amount }
+}
+
+// Returns the entry only if the stance is a new one.
+fn Board.take_stance(edit self, stance: Stance, entry: Entry) -> Entry? {
+  if @memory.stance == stance { return none }
+  @memory.stance = stance
+  entry
+}
+
+fn Board.close_case(edit self, reading: Reading) -> Entry? {
+  had_trouble = @memory.tried.anything() or @memory.stance is :at_limit
+  @memory.tried = Tried {}
+  @memory.stance = :watching
+  @excused.fill(false)
+
+  boot = @watch.take_boot() else {
+    return if had_trouble { @entry(:recovered, reading) } else { none }
+  }
+
+  // The spare image may be quite a different system, so it doesn't teach what's usual.
+  if @memory.image is :main { @memory.timings.learn(boot) }
+  @entry(if had_trouble { :recovered } else { :booted }, reading, amount: boot.total())
+}
+
+fn Board.excuse(edit self, reading: Reading, symptom: Symptom) -> Entry? {
+  if replace(edit @excused[Int(reading.stage())], true) { return none }
+  @entry(:waited, reading, symptom, if symptom is :moving { @watch.in_stage } else { @watch.quiet })
+}
+
+fn Board.intervene(edit self, reading: Reading, symptom: Symptom) -> Entry? {
+  now = @memory.clock
+  room = Room { to_cut: @memory.cuts.has_room(now), to_start: @memory.starts.has_room(now) }
+  chosen = remedy.choose(reading.stage(), symptom, @memory.tried, room)
+  event: Event = match chosen {
+    :wait => return @take_stance(:at_limit, @entry(:at_limit, reading, symptom, @watch.quiet))
+    :ask => :asked
+    :reset => :reset
+    :cut => {
+      @memory.cuts = @memory.cuts.spent(now)
+      :cut
+    }
+    :other_image => {
+      @memory.image = if @memory.image is :main { :spare } else { :main }
+      if @memory.image is :spare { :chose_spare } else { :chose_main }
+    }
+  }
+
+  entry = @entry(event, reading, symptom, @watch.quiet)
+  @memory.tried = remedy.with_attempt(@memory.tried, chosen)
+  @memory.stance = if chosen is :ask | :cut { :cycling } else { :watching }
+  @start_over()
+  entry
+}
+
+fn Board.power_on(edit self, reading: Reading) -> Entry? {
+  if not @memory.starts.has_room(@memory.clock) {
+    return @take_stance(:at_limit, @entry(:at_limit, reading))
+  }
+
+  entry = @entry(if @memory.stance is :cycling { :powered_on } else { :power_restored }, reading)
+  @memory.starts = @memory.starts.spent(@memory.clock)
+  @memory.tried.power_on = true
+  @memory.stance = :watching
+  @start_over()
+  entry
+}
+
+fn Board.start_over(edit self) {
+  @watch.start_over()
+  @excused.fill(false)
+}

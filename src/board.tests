@@ -1,0 +1,85 @@
+// These tests hold the wires at fixed readings, whatever the board presses.
+import ./signals { Image }
+import ./sim/chip { Chip }
+import ./storage { Eeprom }
+
+type Press = tap | hold | reset
+shared type Probe { reading: Reading = up, presses: List<Press> = [], image: Image = :main }
+
+Probe is Wires {
+  fn read(self) -> Reading { @reading }
+  fn tap_power(edit self) { @presses.push(:tap) }
+  fn hold_power(edit self) { @presses.push(:hold) }
+  fn pulse_reset(edit self) { @presses.push(:reset) }
+  fn select(edit self, image: Image) { @image = image }
+}
+
+with Wires = Probe {}, Eeprom = Chip {}
+
+const up = Reading { code: 0xE0, milliamps: 2000, heartbeat: true }
+
+fn on(code: u8) -> Reading { Reading { code, milliamps: 2000 } }
+
+fn off(code: u8) -> Reading { Reading { code, milliamps: 40 } }
+
+fn Board.see(edit self, reading: Reading, seconds: Int) -> List<Event> {
+  Wires.reading = reading
+  var events = List<Event>()
+  for _ in 0..seconds {
+    if @tick() is some(entry) { events.push(entry.event) }
+  }
+
+  events
+}
+
+test "a dead server gets each remedy in turn, until the limit" {
+  var board = start().0
+  expect board.see(on(0xE0), 3600)
+    == [:asked, :reset, :cut, :chose_spare, :cut, :chose_main, :cut, :chose_spare, :at_limit]
+  expect Wires.presses == [:tap, :reset, :hold, :reset, :hold, :reset, :hold, :reset]
+  expect Wires.image == :spare
+
+  Wires.image = :main
+  board = start().0
+  expect board.see(on(0xE0), 3600) == [] and Wires.image == :spare
+}
+
+test "only a boot that ends in health is learned" {
+  var board = start().0
+  _ = board.see(up, 1) + board.see(on(0x01), 50) + board.see(up, 200)
+  expect board.see(on(0xE0), 120) == [:asked]
+  expect board.see(up, 400) == [:recovered] and board.memory.timings.laps == [0, 0, 0, 0]
+
+  _ = board.see(on(0x01), 20) + board.see(on(0x40), 12)
+  expect board.see(up, 400) == [:booted] and board.memory.timings.laps == [20, 0, 12, 0]
+  expect start().0.memory.timings.laps == [20, 0, 12, 0]
+}
+
+test "a deliberate shutdown is remembered until the server is seen on again" {
+  var board = start().0
+  expect board.see(on(0xF8), 1000) == [:left_off]
+  board = start().0
+  expect board.see(off(0xE0), 1000) == []
+  expect board.see(on(0x01), 1) == [:resumed] and Wires.presses == []
+  expect board.see(off(0x01), 31) == [:power_restored] and Wires.presses == [:tap]
+}
+
+test "a server that's off for no known reason is left off" {
+  var board = start().0
+  expect board.see(off(signals.no_code), 1000) == [:found_off] and Wires.presses == []
+}
+
+test "a board that can't save presses nothing" {
+  var board = start().0
+  Eeprom.is_worn_out = true
+  expect board.see(on(0xE0), 1000) == [] and board.has_stood_down and Wires.presses == []
+}
+
+test "a board whose memory is damaged waits a day before it switches anything on" {
+  Eeprom.bytes.fill(0)
+  (started, entry) = start()
+  expect entry?.event == :memory_lost
+  var board = copy started
+  expect board.see(off(0xE0), allowance.day - 1) == [:at_limit]
+  expect board.see(off(0xE0), 1) == [:power_restored]
+}
