@@ -1,0 +1,251 @@
+// A simulated server, on the other end of the board's wires. It starts up and healthy.
+import /src/signals { Image, Reading, Stage, Wires }
+
+// A length of time in the simulation, up to 100 years.
+pub type Seconds = Int where 0 <= it <= 36_500 * 24 * 60 * 60
+
+pub type Hang =
+  | services  // the kernel still hears the power button
+  | kernel    // it takes a reset
+  | hardware  // it takes a loss of power, and a reset only gets as far as the firmware
+
+// A defect strikes halfway through its stage, on every boot.
+pub type Defect = sticks(Stage) | restarts(Stage)
+
+pub type Fault =
+  | hang(Hang)
+  | overload(Seconds)      // too busy to send a heartbeat
+  | trip                   // the power supply switches off
+  | stall(Stage)           // it hangs the next time that it's halfway through this stage
+  | slow(Stage, Seconds)   // until it has got through this stage once
+  | usual(Stage, Seconds)  // from now on
+  | defect(Image, Defect?)
+
+pub type Owner = reboot | shutdown | tap_button | hold_button
+
+pub type Status = off | booting | checking_disks | running | overloaded | hung | shutting_down
+
+// What the board has done to this server, counted at the server's end.
+pub data Presses { requests: Int = 0, resets: Int = 0, cuts: Int = 0, starts: Int = 0 }
+
+const heartbeat_interval = 5
+
+pub type Server {
+  pub readonly presses: Presses = Presses {},
+  pub readonly image: Image = :main,
+  selected: Image = :main,
+  is_on: Bool = true,
+  stage: Stage = :running,
+  elapsed: Int = 1 << 40,  // seconds of work in this stage
+  ticks: Int = 0,
+  code: u8 = Stage.running.first_code,
+  pressed_by_hand: Bool = false,
+  was_asked_to_stop: Bool = false,
+  returns_with_mains: Bool = false,
+  has_mains: Bool = true,
+  hang: Hang? = none,
+  is_wedged: Bool = false,
+  overload_left: Seconds = 0,
+  stall: Stage? = none,
+  // These are by stage. Running never ends, so its length only says when a defect strikes.
+  usual: [Seconds; 8] = [20, 4, 12, 300, 25, 120, 15, 15],
+  slow: [Seconds?; 8] = [none; 8],
+  defects: [Defect?; 2] = [none; 2],
+}
+
+pub fn Server.new() -> Server { Server {} }
+
+pub Server is Wires {
+  fn read(self) -> Reading {
+    is_working = @is_on and @hang is none
+    is_seeking = is_working and (@stage is :disk_check or @overload_left > 0) and @ticks % 7 < 3
+    noise = @ticks * 17 % 41
+    Reading {
+      code: @code,
+      milliamps: u16(noise + if is_seeking { 2500 } else if @is_on { 1800 } else { 20 }),
+      heartbeat: @status() is :running and @ticks % heartbeat_interval == 0,
+      pressed_by_hand: @pressed_by_hand,
+    }
+  }
+
+  fn tap_power(edit self) {
+    if @is_on {
+      @presses.requests += 1
+      @was_asked_to_stop = true
+    } else {
+      @presses.starts += 1
+      @switch_on()
+    }
+  }
+
+  fn hold_power(edit self) {
+    @presses.cuts += 1
+    @switch_off()
+  }
+
+  fn pulse_reset(edit self) {
+    @presses.resets += 1
+    if @is_on { @boot() }
+  }
+
+  fn select(edit self, image: Image) { @selected = image }
+}
+
+pub fn Server.status(self) -> Status {
+  if not @is_on { return :off }
+  if @hang is not none { return :hung }
+  match @stage {
+    :firmware | :loader | :kernel | :services => :booting
+    :disk_check => :checking_disks
+    :running => if @overload_left > 0 { :overloaded } else { :running }
+    :stopping | :halting => :shutting_down
+  }
+}
+
+// Lets one second pass.
+pub fn Server.advance(edit self) {
+  @ticks += 1
+  if not @is_on { return }
+  if (@was_asked_to_stop or @pressed_by_hand)
+      and @stage is :running
+      and @hang is none | some(:services) {
+    return @enter(:stopping)
+  }
+
+  if @hang is not none { return }
+  if @overload_left > 0 { @overload_left -= 1 }
+  length = @slow[Int(@stage)] else @usual[Int(@stage)]
+  if @elapsed == length / 2 and @goes_wrong() { return }
+  @elapsed += 1
+  if @stage is :running { return }
+  if @elapsed >= length { return @finish_stage() }
+
+  // The code doesn't fall back if the stage is made longer midway.
+  first = first_code(@stage)
+  @code = max(@code, u8(first + @elapsed * (Int(@stage.last_code) - first + 1) / length))
+}
+
+fn first_code(stage: Stage) -> Int { max(stage.first_code, signals.no_code + 1) }
+
+fn Server.goes_wrong(edit self) -> Bool {
+  defect = @defects[Int(@image)]
+  if @stall == @stage {
+    @stall = none
+    @hang = :kernel
+  } else if @is_wedged or defect == :sticks(@stage) {
+    @hang = :kernel
+  } else if defect == :restarts(@stage) {
+    @boot()
+  } else {
+    return false
+  }
+
+  true
+}
+
+fn Server.finish_stage(edit self) {
+  @slow[Int(@stage)] = none
+  match @stage {
+    :firmware => @enter(:loader)
+    :loader => @enter(:kernel)
+    :kernel => @enter(if @needs_disk_check() { :disk_check } else { :services })
+    :disk_check => @enter(:services)
+    :services | :running => @enter(:running)
+    :stopping => if @was_asked_to_stop or @pressed_by_hand { @switch_off() } else { @boot() }
+    :halting => @switch_off()
+  }
+}
+
+// A boot only checks the disks if a fault has been set for that stage.
+fn Server.needs_disk_check(self) -> Bool {
+  @slow[Int(Stage.disk_check)] is not none
+    or @stall == :disk_check
+    or @defects[Int(@image)] is some(:sticks(:disk_check) | :restarts(:disk_check))
+}
+
+fn Server.enter(edit self, stage: Stage) {
+  @stage = stage
+  @elapsed = 0
+  @code = u8(first_code(stage))
+  @hang = none
+  @overload_left = 0
+}
+
+fn Server.boot(edit self) {
+  @image = @selected
+  @was_asked_to_stop = false
+  @enter(:firmware)
+}
+
+fn Server.switch_on(edit self) {
+  @is_on = true
+  @pressed_by_hand = false
+  @boot()
+}
+
+fn Server.switch_off(edit self) {
+  @is_on = false
+  @is_wedged = false
+}
+
+// Like most firmware, it goes back to how it was when the mains returns.
+pub fn Server.set_mains(edit self, has_mains: Bool) {
+  if replace(edit @has_mains, has_mains) == has_mains { return }
+  if has_mains {
+    if @returns_with_mains { @switch_on() }
+  } else {
+    @returns_with_mains = @is_on and not @pressed_by_hand and @stage is not :halting
+    @switch_off()
+    @code = signals.no_code
+    @pressed_by_hand = false
+  }
+}
+
+// Returns false if the server is in no state to notice.
+pub fn Server.obey(edit self, owner: Owner) -> Bool {
+  match owner {
+    :reboot | :shutdown => {
+      if @status() is not (:running | :overloaded) { return false }
+      @enter(if owner is :reboot { :stopping } else { :halting })
+    }
+    :tap_button | :hold_button if @is_on => {
+      @pressed_by_hand = true
+      if owner is :hold_button { @switch_off() }
+    }
+    :tap_button => {
+      if not @has_mains { return false }
+      @switch_on()
+    }
+    :hold_button => return false
+  }
+
+  true
+}
+
+// Returns false if the fault can't happen to the server as it is.
+pub fn Server.suffer(edit self, fault: Fault) -> Bool {
+  match fault {
+    :hang(hang) => {
+      if not @is_on or (hang is :services and @status() is not (:running | :overloaded)) {
+        return false
+      }
+
+      @hang = hang
+      if hang is :hardware { @is_wedged = true }
+    }
+    :overload(seconds) => {
+      if @status() is not (:running | :overloaded) { return false }
+      @overload_left = seconds
+    }
+    :trip => {
+      if not @is_on { return false }
+      @switch_off()
+    }
+    :stall(stage) => @stall = stage
+    :slow(stage, seconds) => @slow[Int(stage)] = seconds
+    :usual(stage, seconds) => @usual[Int(stage)] = seconds
+    :defect(image, defect) => @defects[Int(image)] = defect
+  }
+
+  true
+}
