@@ -1,0 +1,123 @@
+import /src/history { Event }
+import /src/memory { Memory }
+import ./server { Presses }
+
+// Lines are separated by semicolons.
+fn played(lines: Str) -> Bench {
+  var bench = Bench.new(Chip {})
+  bench.play(scenario.parse(lines.replace(";", "\n")), _ => {})
+  bench
+}
+
+fn Bench.saved(self) -> Memory {
+  contents = with Eeprom = copy @chip { storage.load() }
+  :saved(state) = contents else panic("nothing was saved")
+  state
+}
+
+// What the board recorded after its first start.
+fn Bench.events(self) -> List<Event> {
+  kept = @saved().history
+  List.filled_by(kept.size() - 1, i => kept.get(i + 1).event)
+}
+
+fn expect_story(lines: Str, events: [Event], status: Status = :running) {
+  bench = played(lines)
+  expect bench.events() == events
+  expect bench.server.status() == status
+}
+
+test "a hang gets no rougher a remedy than it needs" {
+  expect_story("1h hang services", [:asked, :powered_on, :recovered])
+  expect_story("1h hang kernel", [:asked, :reset, :recovered])
+  expect_story("1h hang hardware", [:asked, :reset, :cut, :powered_on, :recovered])
+  expect_story("1h trip", [:power_restored, :recovered])
+  expect_story("1h stall stopping; 1h reboot", [:reset, :recovered])
+}
+
+test "a busy server is waited for, but not forever" {
+  expect_story("1h overload 30m", [:waited])
+  expect_story("1h overload 5h", [:waited, :asked, :powered_on, :recovered])
+}
+
+test "a broken or looping image gives way to the spare, until the owner shuts down" {
+  lines = "1h {each("break", "loop")} main {each("loader", "services")}; 1h reboot"
+  bench = played(lines)
+  expect bench.events() == [:reset, :cut, :powered_on, :chose_spare, :recovered]
+  expect bench.server.status() == :running and bench.server.image == :spare
+  expect bench.saved().timings.laps == [0, 0, 0, 0]
+  expect played("{lines}; 5h repair main; 6h shutdown; 7h tap-button").server.image == :main
+}
+
+test "a hang is caught sooner once the usual timings are known" {
+  expect played("1h stall kernel; 1h reboot; 1h10m end").server.presses.resets == 0
+  expect played("1m reboot; 1h stall kernel; 1h reboot; 1h2m end").server.presses.resets == 1
+}
+
+test "a slow stage that's moving is left alone, and one that looks stuck gets a longer second try" {
+  expect_story("1m reboot; 1h slow firmware 20m; 1h reboot", [:booted, :waited, :booted])
+  expect_story("1m reboot; 1h slow firmware 2h; 1h reboot", [:booted, :reset, :waited, :recovered])
+}
+
+test "a disk check may take days, but one that has stopped is reset after an hour" {
+  expect_story("1h slow disk-check 6d; 1h reboot; 7d end", [:waited, :booted])
+  expect_story("1h stall disk-check; 1h reboot; 2h end", [], :hung)
+  expect_story("1h stall disk-check; 1h reboot", [:reset, :recovered])
+}
+
+test "a deliberate shutdown stands, whatever happens to the board" {
+  action = each("shutdown", "tap-button", "hold-button")
+  for lines in [
+    "1h {action}",
+    "1h {action}; 2h board-restart; 3h outage 1h",
+    "1h {action}; 1h outage 1m",
+    "59m board-off 1h; 1h {action}",
+    "59m board-off 1h; 1h {action}; 1h30m outage 1h",
+  ] {
+    bench = played(lines)
+    expect bench.server.status() == :off and bench.server.presses == Presses {}
+  }
+}
+
+test "the owner's shutdown wins over a power-on that the board still owed" {
+  bench = played("1h hang services; 1h2m20s board-off 2h; 1h10m tap-button; 1h20m shutdown")
+  expect bench.server.status() == :off and bench.server.presses == Presses { requests: 1 }
+}
+
+test "a board that restarts while it has the server off still switches it on" {
+  expect_story("1h hang services; 1h2m20s board-off 2h", [
+    :asked,
+    :restarted,
+    :powered_on,
+    :recovered,
+  ])
+}
+
+test "failed boots leave the timings as they were" {
+  fault =
+    each("break both services", "loop both services", "break both running", "loop both running")
+  bench = played("1m reboot; 1h usual kernel 40s; 1h {fault}; 1h reboot")
+  expect bench.saved().timings.laps == [20, 4, 12, 25] and bench.server.presses.cuts > 0
+}
+
+test "restarting the board, or damaging its memory, buys no more power cycles" {
+  trouble = each("board-restart", "outage 1m", "corrupt 9", "corrupt 9; 9h corrupt 265")
+  bench = played("0s break both firmware; 0s reboot; 9h {trouble}; 9h board-restart; 1d end")
+  expect bench.server.presses.cuts == 3 and bench.server.presses.starts == 3
+}
+
+test "the board tries again each day, and revives a server that has been mended" {
+  bench = played("0s break both firmware; 0s reboot; 2d12h repair both; 4d end")
+  expect bench.server.presses.cuts == 10 and bench.server.status() == :running
+}
+
+test "losing power at any write in a rescue doesn't spoil it" {
+  for writes in 0..200 {
+    bench = played("1m hang hardware; 1m brownout {writes}; 2h end")
+    expect bench.server.status() == :running and 1 <= bench.server.presses.cuts <= 2
+  }
+}
+
+test "a board whose EEPROM has worn out presses nothing" {
+  expect played("1h wear-out; 2h hang kernel; 3h board-restart").server.presses == Presses {}
+}
