@@ -9,9 +9,12 @@ import ./chip { Brownout, Chip }
 import ./scenario { Happening, Scenario }
 import ./server { Server, Status }
 
+pub data Presses { requests: Int = 0, resets: Int = 0, cuts: Int = 0, starts: Int = 0 }
+
 pub type Bench {
   pub readonly now: Int = 0,
   pub readonly server: Server = Server.new(),
+  pub readonly presses: Presses = Presses {},
   pub readonly chip: Chip,
   pub readonly board: Board? = none,  // none while it has no power
   mains_back_at: Int = 0,
@@ -70,6 +73,14 @@ pub fn Bench.run_board(edit self) -> Outcome {
     }
   }
 
+  match @server.take_press() {
+    some(:request) => @presses.requests += 1
+    some(:reset) => @presses.resets += 1
+    some(:cut) => @presses.cuts += 1
+    some(:start) => @presses.starts += 1
+    none => {}
+  }
+
   if @chip.interrupted.take() is not none {
     @stop_board(1)
     return :lost_power
@@ -108,10 +119,9 @@ pub fn Bench.play<E>(edit self, script: Scenario, print: fn(Str) fails E) {
     @advance()
   }
 
-  presses = @server.presses
   print("\nThe server is {@describe_server()}.\n")
-  print("Shutdown requests: {presses.requests}. Resets: {presses.resets}. ")
-  print("Power cuts: {presses.cuts}. Power-ons: {presses.starts}.\n")
+  print("Shutdown requests: {@presses.requests}. Resets: {@presses.resets}. ")
+  print("Power cuts: {@presses.cuts}. Power-ons: {@presses.starts}.\n")
 }
 
 fn Bench.line(self, source: Str, text: Str) -> Text {

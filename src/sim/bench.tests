@@ -1,6 +1,5 @@
 import /src/history { Event }
 import /src/memory { Memory }
-import ./server { Presses }
 
 // Lines are separated by semicolons.
 fn played(lines: Str) -> Bench {
@@ -50,8 +49,8 @@ test "a broken or looping image gives way to the spare, until the owner shuts do
 }
 
 test "a hang is caught sooner once the usual timings are known" {
-  expect played("1h stall kernel; 1h reboot; 1h10m end").server.presses.resets == 0
-  expect played("1m reboot; 1h stall kernel; 1h reboot; 1h2m end").server.presses.resets == 1
+  expect played("1h stall kernel; 1h reboot; 1h10m end").presses.resets == 0
+  expect played("1m reboot; 1h stall kernel; 1h reboot; 1h2m end").presses.resets == 1
 }
 
 test "a slow stage that's moving is left alone, and one that looks stuck gets a longer second try" {
@@ -75,13 +74,13 @@ test "a deliberate shutdown stands, whatever happens to the board" {
     "59m board-off 1h; 1h {action}; 1h30m outage 1h",
   ] {
     bench = played(lines)
-    expect bench.server.status() == :off and bench.server.presses == Presses {}
+    expect bench.server.status() == :off and bench.presses == Presses {}
   }
 }
 
 test "the owner's shutdown wins over a power-on that the board still owed" {
   bench = played("1h hang services; 1h2m20s board-off 2h; 1h10m tap-button; 1h20m shutdown")
-  expect bench.server.status() == :off and bench.server.presses == Presses { requests: 1 }
+  expect bench.server.status() == :off and bench.presses == Presses { requests: 1 }
 }
 
 test "a board that restarts while it has the server off still switches it on" {
@@ -97,27 +96,27 @@ test "failed boots leave the timings as they were" {
   fault =
     each("break both services", "loop both services", "break both running", "loop both running")
   bench = played("1m reboot; 1h usual kernel 40s; 1h {fault}; 1h reboot")
-  expect bench.saved().timings.laps == [20, 4, 12, 25] and bench.server.presses.cuts > 0
+  expect bench.saved().timings.laps == [20, 4, 12, 25] and bench.presses.cuts > 0
 }
 
 test "restarting the board, or damaging its memory, buys no more power cycles" {
   trouble = each("board-restart", "outage 1m", "corrupt 9", "corrupt 9; 9h corrupt 265")
   bench = played("0s break both firmware; 0s reboot; 9h {trouble}; 9h board-restart; 1d end")
-  expect bench.server.presses.cuts == 3 and bench.server.presses.starts == 3
+  expect bench.presses.cuts == 3 and bench.presses.starts == 3
 }
 
 test "the board tries again each day, and revives a server that has been mended" {
   bench = played("0s break both firmware; 0s reboot; 2d12h repair both; 4d end")
-  expect bench.server.presses.cuts == 10 and bench.server.status() == :running
+  expect bench.presses.cuts == 10 and bench.server.status() == :running
 }
 
 test "losing power at any write in a rescue doesn't spoil it" {
   for writes in 0..200 {
     bench = played("1m hang hardware; 1m brownout {writes}; 2h end")
-    expect bench.server.status() == :running and 1 <= bench.server.presses.cuts <= 2
+    expect bench.server.status() == :running and 1 <= bench.presses.cuts <= 2
   }
 }
 
 test "a board whose EEPROM has worn out presses nothing" {
-  expect played("1h wear-out; 2h hang kernel; 3h board-restart").server.presses == Presses {}
+  expect played("1h wear-out; 2h hang kernel; 3h board-restart").presses == Presses {}
 }

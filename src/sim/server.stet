@@ -25,19 +25,23 @@ pub type Owner = reboot | shutdown | tap_button | hold_button
 
 pub type Status = off | booting | checking_disks | running | overloaded | hung | shutting_down
 
-// What the board has done to this server, counted at the server's end.
-pub data Presses { requests: Int = 0, resets: Int = 0, cuts: Int = 0, starts: Int = 0 }
+// Something that the board did, as it looks from the server's end.
+pub type Press = request | reset | cut | start
 
 const heartbeat_interval = 5
 
+// The heartbeat, the disks' seeking and the sensor's noise all repeat after this many seconds.
+const period = heartbeat_interval * 7 * 41
+type Phase = Int where 0 <= it < period
+
 pub type Server {
-  pub readonly presses: Presses = Presses {},
   pub readonly image: Image = :main,
   selected: Image = :main,
   is_on: Bool = true,
   stage: Stage = :running,
   elapsed: Int = 1 << 40,  // seconds of work in this stage
-  ticks: Int = 0,
+  phase: Phase = 0,
+  press: Press? = none,
   code: u8 = Stage.running.first_code,
   pressed_by_hand: Bool = false,
   was_asked_to_stop: Bool = false,
@@ -58,38 +62,41 @@ pub fn Server.new() -> Server { Server {} }
 pub Server is Wires {
   fn read(self) -> Reading {
     is_working = @is_on and @hang is none
-    is_seeking = is_working and (@stage is :disk_check or @overload_left > 0) and @ticks % 7 < 3
-    noise = @ticks * 17 % 41
+    is_seeking = is_working and (@stage is :disk_check or @overload_left > 0) and @phase % 7 < 3
+    noise = @phase * 17 % 41
     Reading {
       code: @code,
       milliamps: u16(noise + if is_seeking { 2500 } else if @is_on { 1800 } else { 20 }),
-      heartbeat: @status() is :running and @ticks % heartbeat_interval == 0,
+      heartbeat: @status() is :running and @phase % heartbeat_interval == 0,
       pressed_by_hand: @pressed_by_hand,
     }
   }
 
   fn tap_power(edit self) {
     if @is_on {
-      @presses.requests += 1
+      @press = :request
       @was_asked_to_stop = true
     } else {
-      @presses.starts += 1
+      @press = :start
       @switch_on()
     }
   }
 
   fn hold_power(edit self) {
-    @presses.cuts += 1
+    @press = :cut
     @switch_off()
   }
 
   fn pulse_reset(edit self) {
-    @presses.resets += 1
+    @press = :reset
     if @is_on { @boot() }
   }
 
   fn select(edit self, image: Image) { @selected = image }
 }
+
+// Returns what the board has pressed since the last call.
+pub fn Server.take_press(edit self) -> Press? { @press.take() }
 
 pub fn Server.status(self) -> Status {
   if not @is_on { return :off }
@@ -104,7 +111,7 @@ pub fn Server.status(self) -> Status {
 
 // Lets one second pass.
 pub fn Server.advance(edit self) {
-  @ticks += 1
+  @phase = (@phase + 1) % period
   if not @is_on { return }
   if (@was_asked_to_stop or @pressed_by_hand)
       and @stage is :running

@@ -33,15 +33,18 @@ test "each kind of hang needs its own remedy" {
 
   var asked = copy server
   asked.tap_power()
+  expect asked.take_press() == :request
   expect asked.after(100) == if hang is :services { :off } else { :hung }
 
   server.pulse_reset()
+  expect server.take_press() == :reset
   expect server.after(100) == if hang is :hardware { :hung } else { :running }
 
   server.hold_power()
+  expect server.take_press() == :cut
   server.tap_power()
+  expect server.take_press() == :start
   expect server.after(100) == :running
-  expect server.presses == Presses { resets: 1, cuts: 1, starts: 1 }
 }
 
 test "a defect belongs to one image" {
