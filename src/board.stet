@@ -152,6 +152,12 @@ fn Board.decide(edit self, reading: Reading) -> Entry? {
       and old @watch.boot is not none
   }
 
+  claim if old @watch.boot is some(boot) {
+    every i in 0..4 {
+      is_between(@memory.timings.laps[i], (old @memory.timings).laps[i], boot.laps[i])
+    }
+  }
+
   claim @watch.steady <= old @watch.steady + 1
   claim if presses(result) { @watch.boot is none }
 
@@ -173,6 +179,8 @@ fn Board.decide(edit self, reading: Reading) -> Entry? {
   @memory.history.add(entry)
   entry
 }
+
+spec fn is_between(x: Int, a: Int, b: Int) -> Bool { min(a, b) <= x <= max(a, b) }
 
 spec fn is_charged(earlier: Allowance, later: Allowance, now: Time, is_used: Bool) -> Bool {
   if is_used { earlier.has_room(now) and later == earlier.spent(now) } else { later == earlier }
