@@ -83,3 +83,10 @@ test "a board whose memory is damaged waits a day before it switches anything on
   expect board.see(off(0xE0), allowance.day - 1) == [:at_limit]
   expect board.see(off(0xE0), 1) == [:power_restored]
 }
+
+test "when the clock runs out, the limit still holds" {
+  expect storage.save(Memory { clock: allowance.last_time - 10 })
+  var board = start().0
+  expect board.see(off(0xE0), 2 * allowance.day)
+    == [:power_restored, :power_restored, :power_restored, :at_limit]
+}

@@ -91,3 +91,9 @@ test "whatever fails, the EEPROM file is the old one or the new one" with scenar
     check_all_or_nothing("run trip -e chip", reads: ["history chip"])
   })
 }
+
+const samples = embed "../scenarios/"
+
+test "the sample scenarios can be read" {
+  for (_, text) in samples { expect scenario.parse(text.utf8_lossy()).steps.size > 0 }
+}

@@ -1,0 +1,8 @@
+#!/bin/sh
+# Plays the longest scenario that's allowed through $PROGRAM, which takes a minute or two.
+set -eu
+
+# A cut waits until the power-on 31 seconds after it is allowed too, so each round of three takes
+# 86,431 seconds, and 36,487 rounds begin in 36,500 days.
+printf '0s break both firmware\n0s reboot\n36500d end\n' | "$PROGRAM" run - | tail -n 1 |
+  grep -F 'Power cuts: 109461. Power-ons: 109461.'
