@@ -13,3 +13,17 @@
 4. My server's power is cut at most three times in any 24 hours, and switched on at most three times, even if the board restarts, loses power as it saves, or finds its memory damaged.
 5. The board presses nothing that it hasn't first saved in its history.
 6. A healthy server is left alone, and a hung one that the buttons can revive is revived.
+
+## Other rules that a user would notice
+- A shutdown is deliberate if the server posts a halting code, or someone presses the case's button. The board leaves it alone even if it then hangs.
+- A server that loses power with no such sign is switched on after 30 seconds.
+- The board doesn't cut the power or ask for a shutdown unless the limit also lets it switch the server on again.
+- The spare image stays selected until the owner next shuts the server down, or it fails too.
+- The first good boot sets the timings, and each later one moves them a quarter of the way.
+- A boot isn't learned if it's from the spare image, the board missed its start, or a stage took over an hour. A disk check is never timed.
+- The board has no calendar. Its clock counts the time that it's awake, and a restart sets it back by up to 10 minutes. So the history's times can lag the timeline's, and the limit can last longer than 24 hours, but never less. After 136 years the clock stops.
+- A board that restarts begins its current wait again.
+- The history keeps the latest 26 entries, and restarts in a row share one. A press is recorded before it's made, so one that's followed at once by a restart may not have happened.
+- A board whose memory is damaged in both copies forgets its history and timings, and makes no power cycles for 24 hours.
+- A board that can't save presses nothing until it restarts and can.
+- The EEPROM file is saved when a run ends. If another run changed it meanwhile, it's left as that run saved it, and this one exits with 1.
