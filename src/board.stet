@@ -86,8 +86,40 @@ pub fn Board.tick(edit self) -> Entry? {
     any Board.decide(board, _) returned some(entry) { resets(entry.event) and is_saved(board) }
   }
 
-  claim Board.decide.calls.size <= 1
-  claim before Board.decide(_, reading) { last Wires.read returned sensed and sensed == reading }
+  // What it has decided and saved, it does. A change of image is made before the reset.
+  claim Wires.hold_power called == (result?.event is some(:cut))
+  claim Wires.tap_power called == (result is some(entry) and taps_power(entry.event))
+  claim Wires.pulse_reset called == (result is some(entry) and resets(entry.event))
+  claim if result is not none { Wires.select called }
+  claim before Wires.select(image) {
+    any Board.decide(board, _) returned _ { image == board.memory.image }
+  }
+
+  claim before Wires.pulse_reset() { Wires.select called }
+
+  // Only `decide` changes what the board knows, so its claims hold of the whole second.
+  claim Board.decide.calls.size == if old @has_stood_down { 0 } else { 1 }
+  claim before Board.decide(board, reading) {
+    board == old self and last Wires.read returned sensed and sensed == reading
+  }
+
+  claim if old @has_stood_down { self == old self and result is none }
+  claim every Board.decide(board, _) returned decision {
+    self == Board { ..board, has_stood_down: @has_stood_down }
+      and result == if @has_stood_down { none } else { decision }
+  }
+
+  // It saves nothing else, and only gives up if that fails. The clock is saved every ten minutes.
+  claim before storage.save(state) {
+    any Board.decide(board, _) returned _ { state == board.memory }
+  }
+
+  claim @has_stood_down == (old @has_stood_down or storage.save returned false)
+  claim if not @has_stood_down {
+    is_saved(self) == (result is not none or @memory.clock % 600 == 0)
+  }
+
+  claim never uses storage.Eeprom except [storage.save]
 
   if @has_stood_down { return none }
   decision = @decide(Wires.read())
@@ -123,6 +155,15 @@ spec fn presses(decision: Entry?) -> Bool {
 }
 
 fn Board.decide(edit self, reading: Reading) -> Entry? {
+  // Each decision is the newest entry in the history, and nothing else changes that.
+  claim if result is some(entry) {
+    entry.at == @memory.clock
+      and entry.code == reading.code
+      and @memory.history.follows(old @memory.history, entry)
+  } else {
+    @memory.history == old @memory.history
+  }
+
   // A disk check is only interrupted after an hour in which it has shown no progress.
   claim @watch.quiet <= old @watch.quiet + 1
   claim @watch.latest == reading
@@ -162,8 +203,8 @@ fn Board.decide(edit self, reading: Reading) -> Entry? {
   claim if presses(result) { @watch.boot is none }
 
   // Each cut and each power-on is within its allowance and is charged to it. Nothing else changes
-  // an allowance, and the clock can't jump ahead.
-  claim old @memory.clock <= @memory.clock <= old @memory.clock + 1
+  // an allowance, and the clock gains one second.
+  claim @memory.clock == min(old @memory.clock + 1, allowance.last_time)
   claim is_charged(old @memory.cuts, @memory.cuts, @memory.clock, result?.event is some(:cut))
   claim is_charged(
     old @memory.starts,

@@ -90,3 +90,20 @@ test "when the clock runs out, the limit still holds" {
   expect board.see(off(0xE0), 2 * allowance.day)
     == [:power_restored, :power_restored, :power_restored, :at_limit]
 }
+
+test "a restart sets the clock back by less than ten minutes" {
+  seconds = each(599, 600, 1199, 1200)
+  var board = start().0
+  expect board.see(up, seconds) == []
+  expect start().0.memory.clock == seconds / 600 * 600
+}
+
+test "a recovery gives back no power cycles" {
+  var board = start().0
+  for _ in 0..3 {
+    expect board.see(on(0x01), 1300) == [:reset, :cut]
+    expect board.see(up, 400) == [:recovered]
+  }
+
+  expect board.see(on(0x01), 1300) == [:reset, :at_limit]
+}

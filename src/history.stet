@@ -77,8 +77,18 @@ pub fn History.get(self, position: Slot) -> Entry {
   @slots[if @is_full { (@next + position) % capacity } else { position }]
 }
 
+// Whether this is `earlier` with one more entry, less the oldest if there were 26 already.
+pub spec fn History.follows(self, earlier: History, entry: Entry) -> Bool {
+  dropped = if earlier.size() == 26 { 1 } else { 0 }
+  @size() == earlier.size() + 1 - dropped
+    and @get(@size() - 1) == entry
+    and every i in 0..@size() - 1 { @get(i) == earlier.get(i + dropped) }
+}
+
 // Restarts in a row share an entry, so that a flaky board doesn't push out what it has tried.
 pub fn History.add(edit self, entry: Entry) {
+  claim if entry.event is not :restarted { @follows(old self, entry) }
+
   edit newest = @slots[(@next + capacity - 1) % capacity]
   if entry.event is :restarted and newest.event is :restarted {
     newest.amount = newest.amount.saturating_add(entry.amount)
