@@ -8,7 +8,7 @@ import ./history { Entry, Event }
 import ./memory { Memory, Stance, Tried }
 import ./remedy { Room }
 import ./signals { Reading, Stage, Wires }
-import ./storage
+import ./storage { Contents }
 import ./watch { Symptom, Watch }
 
 // The clock is saved this often, so a restart sets it back by less than this.
@@ -28,14 +28,29 @@ pub fn start() -> (Board, Entry?) {
   claim never allocates
   claim Wires.tap_power never called, Wires.hold_power never called, Wires.pulse_reset never called
   claim result.0.watch.quiet == 0 and result.0.watch.steady == 0 and result.0.watch.boot is none
+  claim result.0.watch.latest is none
 
-  // A restart gives back no power cycles, and nor does damage.
-  claim if last storage.load returned :saved(found) { keeps_limit(result.0.memory, found) }
-  claim if last storage.load returned :damaged {
-    keeps_limit(result.0.memory, Memory {
-      cuts: Allowance.exhausted(0),
-      starts: Allowance.exhausted(0),
-    })
+  // A restart keeps all that was saved, so it gives back no power cycles. Nor does damage.
+  claim storage.load.calls.size == 1
+  claim every storage.load() returned contents { carries_on(result.0.memory, contents) }
+
+  // It mends a spoiled copy before it saves anything new, which would put the good one at risk.
+  claim before storage.save(state) {
+    last storage.load returned contents and match contents {
+      :saved(found) => {
+        state == found or (storage.save(found) returned true and carries_on(state, contents))
+      }
+      :blank | :damaged => carries_on(state, contents)
+    }
+  }
+
+  claim never uses storage.Eeprom except [storage.load, storage.save]
+
+  // It goes to work, with the image that it had chosen, unless a save failed.
+  claim result.0.has_stood_down == storage.save returned false
+  claim if not result.0.has_stood_down { is_saved(result.0) and Wires.select called }
+  claim before Wires.select(image) {
+    last storage.save(state) returned true and image == state.image
   }
 
   var state = Memory {}, event = Event.first_start, is_mended = true
@@ -63,8 +78,17 @@ pub fn start() -> (Board, Entry?) {
   (Board { memory: state }, entry)
 }
 
-spec fn keeps_limit(state: Memory, earlier: Memory) -> Bool {
-  state.clock == earlier.clock and state.cuts == earlier.cuts and state.starts == earlier.starts
+// Whether `state` is what the EEPROM held, with nothing changed but a record of the start.
+spec fn carries_on(state: Memory, contents: Contents) -> Bool {
+  spent = Allowance.exhausted(0)
+  (kept, event) = match contents {
+    :blank => (Memory {}, Event.first_start)
+    :damaged => (Memory { cuts: spent, starts: spent }, Event.memory_lost)
+    :saved(found) => (found, Event.restarted)
+  }
+
+  state == Memory { ..kept, history: state.history }
+    and state.history.records(kept.history, Entry { at: u32(kept.clock), event, amount: 1 })
 }
 
 // Returns the entry that it added to the history, if any.

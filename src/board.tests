@@ -107,3 +107,9 @@ test "a recovery gives back no power cycles" {
 
   expect board.see(on(0x01), 1300) == [:reset, :at_limit]
 }
+
+test "a restart keeps all that was saved" (saved: Memory) {
+  expect storage.save(saved)
+  state = start().0.memory
+  expect state == Memory { ..saved, history: state.history } and Wires.image == saved.image
+}

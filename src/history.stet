@@ -85,9 +85,23 @@ pub spec fn History.follows(self, earlier: History, entry: Entry) -> Bool {
     and every i in 0..@size() - 1 { @get(i) == earlier.get(i + dropped) }
 }
 
+// The same, except that a restart may just be counted in the newest entry, if that's one too.
+pub spec fn History.records(self, earlier: History, entry: Entry) -> Bool {
+  @follows(earlier, entry)
+    or (entry.event is :restarted and @size() == earlier.size() and every i in 0..@size() {
+      was = earlier.get(i)
+      if i < @size() - 1 {
+        @get(i) == was
+      } else {
+        was.event is :restarted
+          and @get(i) == Entry { ..was, amount: was.amount.saturating_add(entry.amount) }
+      }
+    })
+}
+
 // Restarts in a row share an entry, so that a flaky board doesn't push out what it has tried.
 pub fn History.add(edit self, entry: Entry) {
-  claim if entry.event is not :restarted { @follows(old self, entry) }
+  claim @records(old self, entry)
 
   edit newest = @slots[(@next + capacity - 1) % capacity]
   if entry.event is :restarted and newest.event is :restarted {

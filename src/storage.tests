@@ -1,6 +1,9 @@
 import ./allowance { Allowance }
+import ./board
 import ./history { Entry }
+import ./signals { Wires }
 import ./sim/chip { Brownout, Chip }
+import ./sim/server { Server }
 
 fn memory_at(clock: Int) -> Memory {
   var state = Memory { clock, cuts: Allowance.exhausted(clock) }
@@ -54,13 +57,13 @@ test "losing power at any byte of a save, and of the next start, leaves the old 
       :saved(found) = contents(eeprom) else panic("the memory was lost")
       expect found == later or (found == earlier and not is_saved)
 
-      // This is what a board does as it starts.
       eeprom.brownout = Brownout { writes: second_writes, torn }
-      next = Memory { ..found, clock: 77 }
-      _ = with Eeprom = edit eeprom { save(found) and save(next) }
+      _ = with Eeprom = edit eeprom, Wires = Server.new() { board.start() }
       eeprom.interrupted = none
+      var next = copy found
+      next.history.add(Entry { at: u32(found.clock), event: :restarted, amount: 1 })
       :saved(last) = contents(eeprom) else panic("the memory was lost at the next start")
-      expect last == found or last == next or (last == earlier and not is_saved)
+      expect last == found or last == next
       if is_saved and last == next { finished += 1 }
     }
   }
