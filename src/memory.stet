@@ -58,11 +58,14 @@ pub data Memory {
 }
 
 pub fn Memory.encode(self) -> Record {
-  claim result.load_le32(4) == @clock
-  claim allowance_at(result, 8) == @cuts and allowance_at(result, 20) == @starts
+  claim is_laid_out(result, self)
 
   var record = [u8(0); record_size]
   for slot in 0..history.capacity {
+    invariant every done in 0..slot {
+      Entry.unpack(record.load_le64(44 + 8 * done)) == @history.slots[done]
+    }
+
     record.store_le64(slots_offset + slot * history.entry_size, @history.slots[slot].pack())
   }
 
@@ -84,10 +87,9 @@ pub fn Memory.encode(self) -> Record {
 
 // Returns none if any field is out of its range.
 pub fn Memory.decode(record: Record) -> Memory? {
-  claim if result is some(memory) {
-    memory.clock == record.load_le32(4)
-      and memory.cuts == allowance_at(record, 8)
-      and memory.starts == allowance_at(record, 20)
+  claim if result is some(decoded) { is_laid_out(record, decoded) }
+  claim every saved: Memory {
+    if is_laid_out(record, saved) { result == saved }
   }
 
   if record[0] != version { return none }
@@ -120,11 +122,29 @@ pub fn Memory.decode(record: Record) -> Memory? {
   memory
 }
 
-// A restart can't alter the clock or the allowances, which the limit on power cycles rests on.
-pub proof fn limit_survives_saving(memory: Memory) {
-  claim if Memory.decode(memory.encode()) is some(loaded) {
-    loaded.clock == memory.clock and loaded.cuts == memory.cuts and loaded.starts == memory.starts
-  }
+// Every memory reads back just as it was saved.
+pub proof fn reads_back(memory: Memory) { claim Memory.decode(memory.encode()) == memory }
+
+// Whether these bytes stand for this memory, by the layout above.
+spec fn is_laid_out(record: Record, memory: Memory) -> Bool {
+  flags = record[1]
+  record[0] == 1
+    and has_bit(flags, 0) == memory.tried.asking
+    and has_bit(flags, 1) == memory.tried.reset
+    and has_bit(flags, 2) == memory.tried.cut
+    and has_bit(flags, 3) == memory.tried.other_image
+    and has_bit(flags, 4) == memory.tried.power_on
+    and has_bit(flags, 5) == (memory.image is :spare)
+    and record[2] == Int(memory.stance)
+    and record[3] & 0x7F == memory.history.next
+    and has_bit(record[3], 7) == memory.history.is_full
+    and record.load_le32(4) == memory.clock
+    and allowance_at(record, 8) == memory.cuts
+    and allowance_at(record, 20) == memory.starts
+    and (every i in 0..4 { record.load_le16(32 + 2 * i) == memory.timings.laps[i] })
+    and every slot in 0..26 {
+      Entry.unpack(record.load_le64(44 + 8 * slot)) == memory.history.slots[slot]
+    }
 }
 
 fn store_allowance(edit record: Record, at: Int, stored: Allowance) {
