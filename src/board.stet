@@ -5,6 +5,7 @@ must not panic
 
 import ./allowance { Allowance, Time }
 import ./history { Entry, Event }
+import ./limit { Meter }
 import ./memory { Memory, Stance, Tried }
 import ./remedy { Room }
 import ./signals { Reading, Stage, Wires }
@@ -21,6 +22,19 @@ pub type Board {
   excused: [Bool; 8] = [false; 8],
   // A board that can't save can't count its power cycles, so it does nothing until it restarts.
   pub readonly has_stood_down: Bool = false,
+}
+  // Whatever reaches the wires is within the limit, as limit.stet needs of each second.
+  claim every pub method {
+    limit.ticks(cut_meter(old @memory), cut_meter(@memory), Wires.hold_power called)
+      and limit.ticks(start_meter(old @memory), start_meter(@memory), has_switched_on())
+  }
+
+spec fn cut_meter(state: Memory) -> Meter { Meter { clock: state.clock, uses: state.cuts } }
+
+spec fn start_meter(state: Memory) -> Meter { Meter { clock: state.clock, uses: state.starts } }
+
+spec fn has_switched_on() -> Bool {
+  Wires.tap_power called and any Wires.read() returned reading { not reading.is_on() }
 }
 
 // Returns the board, and the entry that records its start unless that couldn't be saved.

@@ -3,10 +3,16 @@ import cli
 import io
 import system
 import ./account
+import ./board
+import ./signals
 import ./sim/bench { Bench }
 import ./sim/chip { Chip }
 import ./sim/scenario
 import ./storage { Eeprom, eeprom_size }
+
+// The firmware's claims would mean little if other code could press the buttons or save.
+claim never uses signals.Wires except [board.start, board.Board.tick]
+claim never uses Eeprom.write except [board.start, board.Board.tick]
 
 // Runs a management board that revives a simulated server.
 type Command =
