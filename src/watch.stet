@@ -43,6 +43,8 @@ pub type Watch {
   flat: u16 = 0,                   // since the power draw last swung
   furthest: u8 = 0,                // the code at the last sign of progress
   unfinished_boots: u8 = 0,
+  // Whether the board has pressed something since the last sign of progress.
+  expects_restart: Bool = false,
   // This boot's timings so far, if the board saw it begin and nothing has ended it.
   pub readonly boot: Timings? = none,
 }
@@ -94,6 +96,7 @@ pub fn Watch.observe(edit self, reading: Reading) {
   if is_new_boot or @is_progress(previous, reading) {
     @quiet = 0
     @furthest = reading.code
+    @expects_restart = false
   } else {
     @quiet = @quiet.saturating_add(1)
   }
@@ -133,7 +136,12 @@ fn Watch.is_progress(self, previous: Reading, reading: Reading) -> Bool {
     }
     :running => reading.heartbeat or @furthest < Stage.running.first_code
     // Codes that go round in a circle are a driver retrying, so only a new one counts.
-    else => reading.code > @furthest or previous.stage() is :disk_check
+    // After a reset they start again, and the firmware's may come and go between two readings.
+    else => {
+      reading.code > @furthest
+        or previous.stage() is :disk_check
+        or (@expects_restart and reading.code < previous.code)
+    }
   }
 }
 
@@ -167,6 +175,7 @@ pub fn Watch.start_over(edit self) {
   @in_stage = 0
   @steady = 0
   @unfinished_boots = 0
+  @expects_restart = true
   @boot = none
 }
 

@@ -50,6 +50,16 @@ test "rising codes are slow progress, and codes in a circle are none" {
   expect watch.verdict(patience) == :stuck(:silent)
 }
 
+test "after a press, the codes may fall back once and rise again" {
+  var watch = watching()
+  watch.start_over()
+  watch.see(0xE0, 2)
+  for code in 0x40..0x44 { watch.see(u8(code), 90) }
+  expect watch.verdict(patience) == :undecided
+  watch.see(0x40, 11)
+  expect watch.verdict(patience) == :stuck(:silent)
+}
+
 test "a disk check makes progress by its draw alone, or by going back for another pass" {
   var watch = watching()
   watch.see_busy(0x70, 100_000)

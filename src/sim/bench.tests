@@ -63,6 +63,18 @@ test "a slow stage that's moving is left alone, and one that looks stuck gets a 
   expect_story("1m reboot; 1h slow firmware 2h; 1h reboot", [:booted, :reset, :waited, :recovered])
 }
 
+test "a slow boot after a reset is left alone, even if its firmware was too quick to see" {
+  lines = "0s usual firmware 1s; 1h slow kernel 20m"
+  expect_story("{lines}; 1h hang kernel", [:asked, :reset, :waited, :recovered])
+  expect_story("{lines}; 1h stall loader; 1h slow loader 30m; 1h reboot", [
+    :waited,
+    :reset,
+    :waited,
+    :waited,
+    :recovered,
+  ])
+}
+
 test "a disk check may take days, but one that has stopped is reset after an hour" {
   expect_story("1h slow disk-check 6d; 1h reboot; 7d end", [:waited, :booted])
   expect_story("1h stall disk-check; 1h reboot; 2h end", [], :hung)
