@@ -30,6 +30,14 @@ table lap_index(stage: Stage) -> Int? {
 
 // Returns a boot's timings with one more second in this stage, or none if it's now too long.
 pub fn Timings.with_second_in(self, stage: Stage) -> Timings? {
+  claim if result is some(timed) {
+    every i, each in timed_stages {
+      timed.laps[i] == @laps[i] + if each == stage { 1 } else { 0 }
+    }
+  }
+
+  claim (result is none) == any i, each in timed_stages { each == stage and @laps[i] == 3600 }
+
   index = lap_index(stage) else return self
   var longer = self
   longer.laps[index] = try Lap.of(@laps[index] + 1)
@@ -48,6 +56,13 @@ pub fn Timings.learn(edit self, boot: Timings) {
 fn blend(usual: Lap, seen: Lap) -> Lap {
   claim min(usual, seen) <= result <= max(usual, seen)
   claim if seen != 0 and seen != usual { result != usual }
+  claim if seen == 0 {
+    result == usual
+  } else if usual == 0 {
+    result == seen
+  } else {
+    (result - usual).abs() == (seen - usual).abs().ceil_div(4)
+  }
 
   if seen == 0 { return usual }
   if usual == 0 { return seen }

@@ -60,6 +60,12 @@ pub spec fn check_shows_progress(previous: Reading?, reading: Reading) -> Bool {
     or (Int(reading.milliamps) - Int(last.milliamps)).abs() >= 150
 }
 
+// Whether the server has come on in its firmware, or gone back to a code from there.
+pub spec fn shows_restart(previous: Reading?, reading: Reading) -> Bool {
+  last = previous else return false
+  reading.is_on() and reading.code < 0x20 and not (last.is_on() and last.code <= reading.code)
+}
+
 pub fn Watch.observe(edit self, reading: Reading) {
   claim @latest == reading
 
@@ -77,10 +83,16 @@ pub fn Watch.observe(edit self, reading: Reading) {
     reading.is_on() and reading.stage() is :running and @quiet <= 30
   }
 
-  // A boot that ends in a loss of power or a restart takes its timings with it.
-  claim if not reading.is_on() { @boot is none }
-  claim if old @latest is some(last) and begins_boot(last, reading) {
-    @boot == Timings { laps: [1, 0, 0, 0] }
+  // A boot that ends in a loss of power, a shutdown or a restart takes its timings with it.
+  claim if not reading.is_on() or reading.code >= 0xF0 { @boot is none }
+  claim if shows_restart(old @latest, reading) { @boot == Timings { laps: [1, 0, 0, 0] } }
+
+  // Otherwise they only gain this second, and only while the boot goes forward.
+  claim if @boot is not none and not shows_restart(old @latest, reading) {
+    old @boot is some(so_far)
+      and @boot == so_far.with_second_in(reading.stage())
+      and old @latest is some(last)
+      and last.code <= reading.stage().last_code
   }
 
   previous = replace(edit @latest, reading) else {
@@ -109,6 +121,9 @@ pub fn Watch.observe(edit self, reading: Reading) {
   if is_new_boot {
     @unfinished_boots = @unfinished_boots.saturating_add(1)
     @boot = Timings {}
+  } else if stage.first_code < previous.stage().first_code {
+    // It may have restarted unseen, and the failed attempt mustn't count toward the next.
+    @boot = none
   }
 
   if not reading.is_on() or stage is :stopping | :halting {

@@ -109,6 +109,15 @@ test "a boot that began before the board did isn't timed" {
   expect watch.verdict(patience) == :healthy and watch.boot is none
 }
 
+test "a boot that falls back to an earlier stage isn't timed" {
+  var watch = watching()
+  watch.see(0x01, 20)
+  watch.see(each(0x40, 0x60, 0xD0, 0xE0), 70)
+  watch.see(0x20, 4)
+  watch.see_heartbeats(300)
+  expect watch.verdict(patience) == :healthy and watch.boot is none
+}
+
 fn verdict_when_off(code: u8, seconds: Int, pressed_by_hand: Bool = false) -> Verdict {
   var watch = watching()
   for _ in 0..seconds {
