@@ -267,7 +267,9 @@ spec fn is_charged(earlier: Allowance, later: Allowance, now: Time, is_used: Boo
 
 fn Board.respond(edit self, reading: Reading) -> Entry? {
   if @memory.stance is :left_off | :found_off and not reading.is_deliberate() {
-    if not reading.is_on() or reading.stage() is :stopping { return none }
+    // A reboot's codes may be part of the same deliberate shutdown.
+    is_going_down = @memory.stance is :left_off and reading.stage() is :stopping
+    if not reading.is_on() or is_going_down { return none }
     return @take_stance(:watching, @entry(:resumed, reading))
   }
 

@@ -64,6 +64,12 @@ test "a deliberate shutdown is remembered until the server is seen on again" {
   expect board.see(off(0x01), 31) == [:power_restored] and Wires.presses == [:tap]
 }
 
+test "the codes of a reboot don't end a deliberate shutdown, since they may be part of it" {
+  var board = start().0
+  expect board.see(on(0xF8), 1) + board.see(on(0xF0), 1000) + board.see(off(0xF7), 1000)
+    == [:left_off]
+}
+
 test "a server that's off for no known reason is left off" {
   var board = start().0
   expect board.see(off(signals.no_code), 1000) == [:found_off] and Wires.presses == []

@@ -100,6 +100,11 @@ test "the owner's shutdown wins over a power-on that the board still owed" {
   expect bench.server.status() == :off and bench.presses == Presses { requests: 1 }
 }
 
+test "a hung reboot is reset, though the board last saw the server off after an outage" {
+  lines = "1h trip; 1h outage 1m; 2h board-off 2h; 2h10m tap-button; 3h stall stopping; 3h reboot"
+  expect_story(lines, [:restarted, :found_off, :restarted, :resumed, :reset, :recovered])
+}
+
 test "a board that restarts while it has the server off still switches it on" {
   expect_story("1h hang services; 1h2m20s board-off 2h", [
     :asked,
