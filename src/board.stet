@@ -202,6 +202,13 @@ fn Board.decide(edit self, reading: Reading) -> Entry? {
     @memory.history == old @memory.history
   }
 
+  // Each reading is counted, and only a press starts the counts again.
+  claim if presses(result) {
+    @watch.has_started_over()
+  } else {
+    @watch.has_counted(old @watch, reading)
+  }
+
   // A disk check is only interrupted after an hour in which it has shown no progress.
   claim @watch.quiet <= old @watch.quiet + 1
   claim @watch.latest == reading

@@ -66,10 +66,18 @@ pub fn stage_of(code: u8) -> Stage {
 
 pub fn Reading.stage(self) -> Stage { stage_of(@code) }
 
-pub fn Reading.is_on(self) -> Bool { @milliamps >= min_running_milliamps }
+pub fn Reading.is_on(self) -> Bool {
+  claim result == (@milliamps >= 300)
+
+  @milliamps >= min_running_milliamps
+}
 
 // Whether a person is shutting the server down, or has done so.
-pub fn Reading.is_deliberate(self) -> Bool { @pressed_by_hand or @stage() is :halting }
+pub fn Reading.is_deliberate(self) -> Bool {
+  claim result == (@pressed_by_hand or @code >= 0xF8)
+
+  @pressed_by_hand or @stage() is :halting
+}
 
 pub fn Reading.swings_from(self, previous: Reading) -> Bool {
   (Int(@milliamps) - Int(previous.milliamps)).abs() >= min_swing_milliamps

@@ -66,8 +66,66 @@ pub spec fn shows_restart(previous: Reading?, reading: Reading) -> Bool {
   reading.is_on() and reading.code < 0x20 and not (last.is_on() and last.code <= reading.code)
 }
 
+// Whether this reading starts the wait again.
+pub spec fn Watch.sees_progress(self, reading: Reading) -> Bool {
+  last = @latest else return true
+  if not (last.is_on() and reading.is_on()) { return last.is_on() or reading.is_on() }
+  match reading.code {
+    0x60..=0xCF => check_shows_progress(last, reading)
+    0xE0..=0xEF => reading.heartbeat or @furthest < 0xE0
+    else => {
+      reading.code > @furthest
+        or shows_restart(last, reading)
+        or 0x60 <= last.code <= 0xCF
+        or (@expects_restart and reading.code < last.code)
+    }
+  }
+}
+
+// The seconds without progress, once this reading is counted.
+pub spec fn Watch.quiet_with(self, reading: Reading) -> Int {
+  if @sees_progress(reading) { 0 } else { min(@quiet + 1, 65_535) }
+}
+
+// The seconds without a swing in the power draw.
+pub spec fn Watch.flat_with(self, reading: Reading) -> Int {
+  last = @latest else return @flat
+  swing = (Int(reading.milliamps) - Int(last.milliamps)).abs()
+  if swing >= 150 { 0 } else { min(@flat + 1, 65_535) }
+}
+
+// The seconds of normal running with no gap of over 30 seconds in the heartbeat.
+pub spec fn Watch.steady_with(self, reading: Reading) -> Int {
+  is_up = reading.is_on() and 0xE0 <= reading.code <= 0xEF and @quiet_with(reading) <= 30
+  if @latest is not none and is_up { min(@steady + 1, 65_535) } else { 0 }
+}
+
+// The boots that have begun since the server was last healthy, off or shutting down.
+pub spec fn Watch.boots_with(self, reading: Reading) -> Int {
+  if @latest is none { return @unfinished_boots }
+  if @steady_with(reading) >= 300 or not reading.is_on() or reading.code >= 0xF0 { return 0 }
+  if shows_restart(@latest, reading) { min(@unfinished_boots + 1, 255) } else { @unfinished_boots }
+}
+
+// Whether this is `earlier` with the reading counted, and with nothing else done to its counts.
+pub spec fn Watch.has_counted(self, earlier: Watch, reading: Reading) -> Bool {
+  is_moving = earlier.sees_progress(reading)
+  @quiet == earlier.quiet_with(reading)
+    and @flat == earlier.flat_with(reading)
+    and @steady == earlier.steady_with(reading)
+    and @unfinished_boots == earlier.boots_with(reading)
+    and @furthest == (if is_moving { reading.code } else { earlier.furthest })
+    and (earlier.latest is none or @expects_restart == (earlier.expects_restart and not is_moving))
+}
+
+// Whether every wait, and the count of boots, has begun again.
+pub spec fn Watch.has_started_over(self) -> Bool {
+  @quiet == 0 and @steady == 0 and @unfinished_boots == 0 and @expects_restart
+}
+
 pub fn Watch.observe(edit self, reading: Reading) {
   claim @latest == reading
+  claim @has_counted(old self, reading)
 
   // `quiet` never overstates how long a disk check has been still.
   claim @quiet <= old @quiet + 1

@@ -84,6 +84,26 @@ test "three boots that end in a restart are a loop, unless each was shut down" {
   expect watch.verdict(patience) == if is_orderly { :undecided } else { :stuck(:looping) }
 }
 
+test "five minutes of health clears the count of boots, and less doesn't" {
+  seconds = each(299, 300)
+  var watch = watching()
+  for _ in 0..3 {
+    watch.see(0x01)
+    watch.see_heartbeats(seconds)
+  }
+
+  watch.see(0x01)
+  expect watch.verdict(patience) == if seconds == 300 { :undecided } else { :stuck(:looping) }
+}
+
+test "the stage after a disk check gets its whole wait, even if its codes are lower" {
+  var watch = watching()
+  watch.see(0x70, 99)
+  watch.see(0x40, 100)
+  watch.see(0x41, 100)
+  expect watch.verdict(patience) == :undecided
+}
+
 test "only the latest boot is timed, and it's healthy after five minutes of heartbeat" {
   var watch = watching()
   watch.see(0x01, 70)
