@@ -10,6 +10,7 @@ import ./memory { Memory, Stance, Tried }
 import ./remedy { Room }
 import ./signals { Reading, Stage, Wires }
 import ./storage { Contents }
+import ./waits
 import ./watch { Symptom, Watch }
 
 // The clock is saved this often, so a restart sets it back by less than this.
@@ -208,6 +209,37 @@ fn Board.decide(edit self, reading: Reading) -> Entry? {
   } else {
     @watch.has_counted(old @watch, reading)
   }
+
+  // A server that's on gets its whole wait. Then the board acts, unless the limit forbids all
+  // that's left to try.
+  spec is_in_charge =
+    old @memory.stance is not (:left_off | :found_off) and not reading.is_deliberate()
+  spec is_overdue = is_in_charge and waits.is_overdue(old @memory, old @watch, reading)
+  claim if reading.is_on() and presses(result) { is_overdue }
+  claim if reading.is_on() and is_overdue and not presses(result) {
+    @memory.stance is :at_limit
+      and @memory.tried.reset
+      and not (@memory.cuts.has_room(@memory.clock) and @memory.starts.has_room(@memory.clock))
+  }
+
+  // One that has lost power is switched on after 30 seconds, if the limit allows.
+  claim if not reading.is_on() {
+    presses(result)
+      == (is_in_charge
+        and reading.code != 0
+        and (old @watch).quiet_with(reading) >= 30
+        and (old @memory.starts).has_room(@memory.clock))
+  }
+
+  claim (result?.event is some(:powered_on | :power_restored))
+    == (presses(result) and not reading.is_on())
+
+  // A server is left alone while its heart beats, and never taken down unless it can be started.
+  claim if reading.is_on() and reading.stage() is :running and reading.heartbeat {
+    not presses(result)
+  }
+
+  claim if result?.event is some(:asked | :cut) { @memory.starts.has_room(@memory.clock) }
 
   // A disk check is only interrupted after an hour in which it has shown no progress.
   claim @watch.quiet <= old @watch.quiet + 1

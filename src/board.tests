@@ -2,6 +2,7 @@
 import ./signals { Image }
 import ./sim/chip { Chip }
 import ./storage { Eeprom }
+import ./timings { Lap, Timings }
 
 type Press = tap | hold | reset
 shared type Probe { reading: Reading = up, presses: List<Press> = [], image: Image = :main }
@@ -118,4 +119,44 @@ test "a restart keeps all that was saved" (saved: Memory) {
   expect storage.save(saved)
   state = start().0.memory
   expect state == Memory { ..saved, history: state.history } and Wires.image == saved.image
+}
+
+// Returns the seconds from the start of this reading to the board's first press.
+fn Board.wait_on(edit self, reading: Reading) -> Int {
+  earlier = Wires.presses.size
+  _ = @see(reading, 1)
+  for seconds in 1..10_000 {
+    _ = @see(reading, 1)
+    if Wires.presses.size > earlier { return seconds }
+  }
+
+  panic("nothing was pressed")
+}
+
+fn board_with(laps: [Lap; 4], image: Image = :main) -> Board {
+  expect storage.save(Memory { timings: Timings { laps }, image })
+  start().0
+}
+
+fn first_wait(code: u8, image: Image) -> Int {
+  var board = board_with([20, 0, 12, 400], image)
+  board.wait_on(on(code))
+}
+
+test first_wait {
+  0x01, :main  => 90
+  0x20, :main  => 600
+  0x40, :main  => 66
+  0x60, :main  => 3600
+  0xD0, :main  => 1230
+  0xE0, :main  => 120
+  0xF0, :main  => 300
+  0x01, :spare => 600
+  0xD0, :spare => 1230
+}
+
+test "a second attempt gets ten minutes" {
+  var board = board_with([20, 4, 12, 25])
+  expect board.wait_on(on(0x40)) == 66
+  expect board.wait_on(on(0x01)) == 600
 }
