@@ -203,6 +203,12 @@ fn Board.decide(edit self, reading: Reading) -> Entry? {
     @memory.history == old @memory.history
   }
 
+  // A shutdown and new timings each make an entry, so they're saved at once.
+  claim if result is none {
+    @memory.timings == old @memory.timings
+      and (old @memory.stance is :left_off or @memory.stance is not :left_off)
+  }
+
   // Each reading is counted, and only a press starts the counts again.
   claim if presses(result) {
     @watch.has_started_over()
@@ -212,9 +218,9 @@ fn Board.decide(edit self, reading: Reading) -> Entry? {
 
   // A server that's on gets its whole wait. Then the board acts, unless the limit forbids all
   // that's left to try.
-  spec is_in_charge =
+  spec is_watching =
     old @memory.stance is not (:left_off | :found_off) and not reading.is_deliberate()
-  spec is_overdue = is_in_charge and waits.is_overdue(old @memory, old @watch, reading)
+  spec is_overdue = is_watching and waits.is_overdue(old @memory, old @watch, reading)
   claim if reading.is_on() and presses(result) { is_overdue }
   claim if reading.is_on() and is_overdue and not presses(result) {
     @memory.stance is :at_limit
@@ -225,12 +231,13 @@ fn Board.decide(edit self, reading: Reading) -> Entry? {
   // One that has lost power is switched on after 30 seconds, if the limit allows.
   claim if not reading.is_on() {
     presses(result)
-      == (is_in_charge
+      == (is_watching
         and reading.code != 0
         and (old @watch).quiet_with(reading) >= 30
         and (old @memory.starts).has_room(@memory.clock))
   }
 
+  // It doesn't press anything else on a server that's off.
   claim (result?.event is some(:powered_on | :power_restored))
     == (presses(result) and not reading.is_on())
 
@@ -261,6 +268,33 @@ fn Board.decide(edit self, reading: Reading) -> Entry? {
 
   claim if reading.code == 0 and not reading.is_on() { not presses(result) }
 
+  // The board leaves a server for no other reason, and watches it again once it's back on.
+  claim if is_watching and (reading.is_on() or reading.code != 0) {
+    @memory.stance is not (:left_off | :found_off)
+  }
+
+  claim if not is_watching and not reading.is_deliberate() {
+    is_back = reading.is_on() and (reading.code < 0xF0 or old @memory.stance is :found_off)
+    @memory.stance == if is_back { :watching } else { old @memory.stance }
+  }
+
+  // What has been tried is remembered until the server is healthy or its owner shuts it down.
+  spec is_healthy = is_watching and reading.heartbeat and (old @watch).steady_with(reading) >= 300
+  claim if reading.is_deliberate() or is_healthy {
+    @memory.tried == Tried {}
+  } else if presses(result) {
+    @memory.tried != Tried {}
+  } else {
+    @memory.tried == old @memory.tried
+  }
+
+  // The image stays selected until it fails or the owner shuts the server down.
+  claim match result?.event {
+    some(:chose_spare) => old @memory.image is :main and @memory.image is :spare
+    some(:chose_main) => old @memory.image is :spare and @memory.image is :main
+    else => @memory.image == if reading.is_deliberate() { :main } else { old @memory.image }
+  }
+
   // The timings only change after five minutes of health, and giving up on a boot discards its own.
   claim if @memory.timings != old @memory.timings {
     old @watch.steady + 1 >= 300
@@ -269,6 +303,13 @@ fn Board.decide(edit self, reading: Reading) -> Entry? {
       and reading.stage() is :running
       and old @watch.boot is not none
   }
+
+  // They're only learned from the main image, and only once from each boot.
+  claim if @memory.timings != old @memory.timings {
+    is_healthy and old @memory.image is :main and @watch.boot is none
+  }
+
+  claim if @watch.boot is not none { @watch.has_timed(old @watch, reading) }
 
   claim if old @watch.boot is some(boot) {
     every i in 0..4 {

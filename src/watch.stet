@@ -118,6 +118,17 @@ pub spec fn Watch.has_counted(self, earlier: Watch, reading: Reading) -> Bool {
     and (earlier.latest is none or @expects_restart == (earlier.expects_restart and not is_moving))
 }
 
+// Whether the timings are of one boot that has only gone forward, with this second added.
+pub spec fn Watch.has_timed(self, earlier: Watch, reading: Reading) -> Bool {
+  if shows_restart(earlier.latest, reading) { return @boot == Timings { laps: [1, 0, 0, 0] } }
+  reading.is_on()
+    and reading.code < 0xF0
+    and earlier.latest is some(last)
+    and last.code <= reading.stage().last_code
+    and earlier.boot is some(so_far)
+    and @boot == so_far.with_second_in(reading.stage())
+}
+
 // Whether every wait, and the count of boots, has begun again.
 pub spec fn Watch.has_started_over(self) -> Bool {
   @quiet == 0 and @steady == 0 and @unfinished_boots == 0 and @expects_restart
@@ -142,16 +153,8 @@ pub fn Watch.observe(edit self, reading: Reading) {
   }
 
   // A boot that ends in a loss of power, a shutdown or a restart takes its timings with it.
-  claim if not reading.is_on() or reading.code >= 0xF0 { @boot is none }
-  claim if shows_restart(old @latest, reading) { @boot == Timings { laps: [1, 0, 0, 0] } }
-
-  // Otherwise they only gain this second, and only while the boot goes forward.
-  claim if @boot is not none and not shows_restart(old @latest, reading) {
-    old @boot is some(so_far)
-      and @boot == so_far.with_second_in(reading.stage())
-      and old @latest is some(last)
-      and last.code <= reading.stage().last_code
-  }
+  claim if @boot is not none { @has_timed(old self, reading) }
+  claim if shows_restart(old @latest, reading) { @boot is not none }
 
   previous = replace(edit @latest, reading) else {
     @quiet = 0

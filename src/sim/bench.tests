@@ -105,6 +105,18 @@ test "a hung reboot is reset, though the board last saw the server off after an 
   expect_story(lines, [:restarted, :found_off, :restarted, :resumed, :reset, :recovered])
 }
 
+test "after the owner's shutdown, the remedies begin again from the gentlest" {
+  expect_story("1h hang kernel; 1h7m shutdown; 2h tap-button; 2h2m hang services", [
+    :asked,
+    :reset,
+    :left_off,
+    :resumed,
+    :asked,
+    :powered_on,
+    :recovered,
+  ])
+}
+
 test "a board that restarts while it has the server off still switches it on" {
   expect_story("1h hang services; 1h2m20s board-off 2h", [
     :asked,
