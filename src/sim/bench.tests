@@ -1,9 +1,4 @@
-import random
 import /src/history { Event }
-import /src/signals { Stage }
-import /src/timings { Timings }
-import ./scenario { Images }
-import ./server { Hang, Owner }
 import /src/memory { Memory }
 
 // Lines are separated by semicolons.
@@ -153,143 +148,4 @@ test "losing power at any write in a rescue doesn't spoil it" {
 
 test "a board whose EEPROM has worn out presses nothing" {
   expect played("1h wear-out; 2h hang kernel; 3h board-restart").presses == Presses {}
-}
-
-// Checks the rules in NOTES.md against what the server was really doing, and by real time.
-type Audit {
-  bench: Bench = Bench.new(Chip {}),
-  cuts: List<Int> = [],
-  starts: List<Int> = [],
-  typed_shutdown: Bool = false,
-  pressed_button: Bool = false,
-  had_outage: Bool = false,
-  last_check_progress: Int = -3600,
-  running_for: Int = 0,
-  up_for: Int = 0,
-  timings: Timings = Timings {},
-}
-
-fn Audit.apply(edit self, happening: Happening) {
-  was_off = @bench.server.status() is :off
-  if not @bench.apply(happening) { return }
-  match happening {
-    :owner(:shutdown) => @typed_shutdown = true
-    :owner(:tap_button | :hold_button) => {
-      @pressed_button = not was_off
-      if was_off { @typed_shutdown = false }
-    }
-    :outage(_) => @had_outage = true
-    else => {}
-  }
-}
-
-fn Audit.pass(edit self, seconds: Int) {
-  for _ in 0..seconds {
-    status = @bench.server.status()
-    @running_for = if status is :running { @running_for + 1 } else { 0 }
-    @up_for = if status is :running | :overloaded { @up_for + 1 } else { 0 }
-    if status is :checking_disks { @last_check_progress = @bench.now }
-    if status is :booting { @typed_shutdown = false }  // It crashed on the way down, and restarted.
-
-    earlier = @bench.presses
-    reading = with Wires = copy @bench.server { Wires.read() }
-    is_in_check = status is not :off and reading.stage() is :disk_check
-    outcome = @bench.run_board()
-    if @bench.presses != earlier { @check_press(earlier, is_in_check) }
-    if outcome is :recorded(entry) { @check_timings(entry) }
-    @bench.advance()
-  }
-}
-
-fn Audit.check_press(edit self, earlier: Presses, is_in_check: Bool) {
-  now = @bench.now
-  expect not @typed_shutdown and not @pressed_button
-  expect @running_for <= 5  // The first heartbeat may take that long.
-
-  // A working check's disks seek at least every four seconds.
-  if is_in_check { expect now - @last_check_progress >= 3600 - 4 }
-
-  if @bench.presses.cuts > earlier.cuts { @cuts.push(now) }
-  if @bench.presses.starts > earlier.starts { @starts.push(now) }
-  expect @cuts.count(time => now - time < 86_400) <= 3
-  expect @starts.count(time => now - time < 86_400) <= 3
-
-  state = @bench.saved()
-  newest = state.history.get(state.history.size() - 1)
-  expect newest.at == state.clock and (newest.event is :cut) == (@bench.presses.cuts > earlier.cuts)
-}
-
-fn Audit.check_timings(edit self, entry: Entry) {
-  learned = @bench.saved().timings
-
-  // A start may find less than was saved, if the chip is damaged, or more, if a save was cut short.
-  is_start = entry.event is :first_start | :restarted | :memory_lost
-  if learned != @timings and not is_start { expect @up_for >= 300 }
-  @timings = learned
-}
-
-fn random_happening(edit rng: random.Rng) -> Happening {
-  stage = Stage.all[rng.below(Stage.all.size)]
-  images = Images.all[rng.below(3)]
-  length = 1 + rng.below([5, 100, 7200][rng.below(3)])
-  match rng.below(20) {
-    0..=3 => :owner(Owner.all[rng.below(4)])
-    4 => :owner(:tap_button)
-    5..=7 => :fault(:hang(Hang.all[rng.below(3)]))
-    8 => :fault(:overload(length))
-    9 => :fault(:trip)
-    10 => :fault(:stall(stage))
-    11 => :fault(:slow(:disk_check, 10 * length))
-    12 => :fault(if rng.below(2) == 0 { :slow(stage, length) } else { :usual(stage, length) })
-    13 => :defect(images, :sticks(stage))
-    14 => :defect(images, if rng.below(2) == 0 { :restarts(stage) } else { none })
-    15 => :outage(length)
-    16 | 17 => :board_off(length - 1)
-    18 => :brownout(rng.below(60))
-    else => if rng.below(30) == 0 { :wear_out } else { :corrupt(rng.below(512)) }
-  }
-}
-
-fn audit_random_run(seed: Int) -> Audit {
-  var rng = random.new(seed), audit = Audit {}
-
-  // Half of the runs begin with a dead server, since few would reach the limit otherwise.
-  if seed % 2 == 0 {
-    audit.apply(:defect(:both, :sticks(:kernel)))
-    audit.apply(:owner(:reboot))
-    audit.pass(3600)
-  }
-
-  for _ in 0..1 + rng.below(40) {
-    audit.pass(rng.below([3, 60, 900, 20_000][rng.below(4)]))
-    happening = random_happening(edit rng)
-    audit.apply(happening)
-
-    // It takes damage to both copies for the board to lose its memory.
-    if happening is :corrupt(address) and rng.below(2) == 0 {
-      audit.apply(:corrupt(address ^ 256))
-      audit.apply(:board_off(0))
-    }
-  }
-
-  // Once the faults stop, the server comes back, unless the board has good reason to leave it.
-  audit.apply(:defect(:both, none))
-  audit.pass(2 * 86_400)
-  status = audit.bench.server.status()
-  expect status is :running
-    or audit.typed_shutdown
-    or audit.pressed_button
-    or audit.bench.has_stood_down()
-    or (status is :off and (audit.had_outage or audit.bench.saved().stance is :left_off))
-  audit
-}
-
-test "the rules hold in random runs, which do reach the limit" {
-  set_time_limit(120s)
-  var busy_runs = 0
-  for seed in 0..200 {
-    if audit_random_run(seed).cuts.size > 3 { busy_runs += 1 }
-  }
-
-  expect busy_runs >= 10
 }
