@@ -1,13 +1,13 @@
 import random
 import /src/history { Entry }
 import /src/memory { Memory }
-import /src/signals { Stage, Wires }
+import /src/signals { Reading, Stage, Wires }
 import /src/storage { Eeprom }
 import /src/timings { Timings }
 import ./bench { Bench, Presses }
 import ./chip { Chip }
 import ./scenario { Happening, Images }
-import ./server { Hang, Owner }
+import ./server { Hang, Owner, Status }
 
 // Checks the rules in NOTES.md against what the server was really doing, and by real time.
 type Audit {
@@ -21,6 +21,12 @@ type Audit {
   running_for: Int = 0,
   up_for: Int = 0,
   timings: Timings = Timings {},
+  previous: Reading = Reading { code: 0xE0, milliamps: 1800 },
+  // When the server last moved on, or the board last pressed something or started.
+  wait_began: Int = 0,
+  overloaded_for: Int = 0,
+  unfinished_boots: Int = 0,
+  is_second_attempt: Bool = false,
 }
 
 fn Audit.saved(self) -> Memory {
@@ -46,19 +52,65 @@ fn Audit.apply(edit self, happening: Happening) {
 fn Audit.pass(edit self, seconds: Int) {
   for _ in 0..seconds {
     status = @bench.server.status()
-    @running_for = if status is :running { @running_for + 1 } else { 0 }
-    @up_for = if status is :running | :overloaded { @up_for + 1 } else { 0 }
-    if status is :checking_disks { @last_check_progress = @bench.now }
-    if status is :booting { @typed_shutdown = false }  // It crashed on the way down, and restarted.
+    reading = with Wires = copy @bench.server { Wires.read() }
+    @follow_server(status, reading)
 
     earlier = @bench.presses
-    reading = with Wires = copy @bench.server { Wires.read() }
-    is_in_check = status is not :off and reading.stage() is :disk_check
+    if @bench.board is none { @wait_began = @bench.now }
     outcome = @bench.run_board()
-    if @bench.presses != earlier { @check_press(earlier, is_in_check) }
+    if @bench.presses != earlier {
+      @check_wait(status, reading.stage())
+      @check_press(earlier, status is not :off and reading.stage() is :disk_check)
+    }
+
     if outcome is :recorded(entry) { @check_timings(entry) }
     @bench.advance()
   }
+}
+
+// The simulated server's codes never go round in a circle, so any change is a move forward.
+fn Audit.follow_server(edit self, status: Status, reading: Reading) {
+  @running_for = if status is :running { @running_for + 1 } else { 0 }
+  @up_for = if status is :running | :overloaded { @up_for + 1 } else { 0 }
+  @overloaded_for = if status is :overloaded { @overloaded_for + 1 } else { 0 }
+  if status is :checking_disks { @last_check_progress = @bench.now }
+  if status is :booting { @typed_shutdown = false }  // It crashed on the way down, and restarted.
+
+  previous = replace(edit @previous, reading)
+  has_switched = reading.is_on() != previous.is_on()
+  if has_switched or reading.code != previous.code or reading.heartbeat { @wait_began = @bench.now }
+  if reading.is_on() and (has_switched or reading.code < previous.code) { @unfinished_boots += 1 }
+  if status is :off | :shutting_down or @running_for > 305 { @unfinished_boots = 0 }
+
+  // The board may count a short gap in the heartbeat as health, so this errs toward a first
+  // attempt.
+  if reading.is_deliberate() or @up_for >= 240 { @is_second_attempt = false }
+}
+
+// A press has to come after the whole wait in README.md's table, or at the start of a fourth boot.
+fn Audit.check_wait(edit self, status: Status, stage: Stage) {
+  promised = match stage {
+    _ if status is :off => 30
+    :firmware => @boot_wait(0)
+    :loader => @boot_wait(1)
+    :kernel => @boot_wait(2)
+    :services => @boot_wait(3)
+    :disk_check => 3600
+    :running => if @overloaded_for > 7 { 120 + 1800 } else { 120 }
+    :stopping | :halting => 300
+  }
+
+  is_looping = stage is :firmware and @unfinished_boots >= 4
+  if not is_looping { expect @bench.now - @wait_began >= promised }
+  @wait_began = @bench.now
+  @unfinished_boots = 0
+  @is_second_attempt = true
+}
+
+fn Audit.boot_wait(self, index: Int) -> Int {
+  usual = @timings.laps[index]
+  is_unusual = usual == 0 or @is_second_attempt or @bench.server.image is :spare
+  max(3 * usual + 30, if is_unusual { 600 } else { 0 })
 }
 
 fn Audit.check_press(edit self, earlier: Presses, is_in_check: Bool) {
@@ -152,4 +204,40 @@ test "the rules hold in random runs, which do reach the limit" {
   }
 
   expect busy_runs >= 10
+}
+
+// A boot with every stage at a new speed, from too quick for the board to see to an hour or two.
+fn Audit.change_speeds(edit self, edit rng: random.Rng) {
+  for stage in [Stage.firmware, :loader, :kernel, :services, :stopping] {
+    length = 1 + rng.below([2, 60, 60, 7200][rng.below(4)])
+    @apply(:fault(if rng.below(3) == 0 { :usual(stage, length) } else { :slow(stage, length) }))
+  }
+}
+
+test "the rules hold in random runs of fast, slow and troubled boots" {
+  set_time_limit(120s)
+  var resets = 0
+  for seed in 0..200 {
+    var rng = random.new(seed), audit = Audit {}
+    audit.pass(10)
+    for _ in 0..12 {
+      if rng.below(3) > 0 { audit.change_speeds(edit rng) }
+      if rng.below(2) == 0 { audit.apply(random_happening(edit rng)) }
+      audit.apply(if rng.below(3) == 0 { :fault(:hang(:kernel)) } else { :owner(:reboot) })
+      audit.pass(rng.below([600, 10_000][rng.below(2)]))
+    }
+
+    resets += audit.bench.presses.resets
+  }
+
+  expect resets >= 200
+}
+
+test "a server that restarts itself every half hour isn't taken for a loop" {
+  var audit = Audit {}
+  audit.apply(:fault(:usual(:running, 3600)))
+  audit.apply(:defect(:both, :restarts(:running)))
+  audit.apply(:owner(:reboot))
+  audit.pass(86_400)
+  expect audit.bench.presses == Presses {} and audit.saved().history.is_full
 }
