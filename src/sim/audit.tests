@@ -16,7 +16,8 @@ type Audit {
   starts: List<Int> = [],
   typed_shutdown: Bool = false,
   pressed_button: Bool = false,
-  had_outage: Bool = false,
+  // Whether it was shut down, or off in an outage, and the board hasn't seen it on since.
+  may_stay_off: Bool = false,
   last_check_progress: Int = -3600,
   running_for: Int = 0,
   up_for: Int = 0,
@@ -27,6 +28,8 @@ type Audit {
   overloaded_for: Int = 0,
   unfinished_boots: Int = 0,
   is_second_attempt: Bool = false,
+  // The seconds that the latest boot really spent in each stage.
+  boot_seconds: [Int; 8] = [0; 8],
 }
 
 fn Audit.saved(self) -> Memory {
@@ -44,9 +47,11 @@ fn Audit.apply(edit self, happening: Happening) {
       @pressed_button = not was_off
       if was_off { @typed_shutdown = false }
     }
-    :outage(_) => @had_outage = true
+    :outage(_) => if was_off { @may_stay_off = true }
     else => {}
   }
+
+  if @typed_shutdown or @pressed_button { @may_stay_off = true }
 }
 
 fn Audit.pass(edit self, seconds: Int) {
@@ -56,8 +61,13 @@ fn Audit.pass(edit self, seconds: Int) {
     @follow_server(status, reading)
 
     earlier = @bench.presses
-    if @bench.board is none { @wait_began = @bench.now }
+    was_awake = @bench.board is not none
     outcome = @bench.run_board()
+    if not was_awake { @wait_began = @bench.now }
+    if was_awake and outcome is not :lost_power and status is :booting | :running {
+      @may_stay_off = reading.is_deliberate()
+    }
+
     if @bench.presses != earlier {
       @check_wait(status, reading.stage())
       @check_press(earlier, status is not :off and reading.stage() is :disk_check)
@@ -79,7 +89,12 @@ fn Audit.follow_server(edit self, status: Status, reading: Reading) {
   previous = replace(edit @previous, reading)
   has_switched = reading.is_on() != previous.is_on()
   if has_switched or reading.code != previous.code or reading.heartbeat { @wait_began = @bench.now }
-  if reading.is_on() and (has_switched or reading.code < previous.code) { @unfinished_boots += 1 }
+  if reading.is_on() and (has_switched or reading.code < previous.code) {
+    @unfinished_boots += 1
+    @boot_seconds.fill(0)
+  }
+
+  @boot_seconds[Int(reading.stage())] += 1
   if status is :off | :shutting_down or @running_for > 305 { @unfinished_boots = 0 }
 
   // The board may count a short gap in the heartbeat as health, so this errs toward a first
@@ -136,8 +151,28 @@ fn Audit.check_timings(edit self, entry: Entry) {
 
   // A start may find less than was saved, if the chip is damaged, or more, if a save was cut short.
   is_start = entry.event is :first_start | :restarted | :memory_lost
-  if learned != @timings and not is_start { expect @up_for >= 300 }
+  if learned != @timings and not is_start {
+    expect @up_for >= 300 and @bench.server.image == :main
+    for i, stage in [Stage.firmware, :loader, :kernel, :services] {
+      (usual, seen) = (Int(@timings.laps[i]), @boot_seconds[Int(stage)])
+      step = (seen - usual).sign() * (seen - usual).abs().ceil_div(4)
+      expect learned.laps[i] == if usual == 0 { seen } else { usual + step }
+    }
+  }
+
   @timings = learned
+}
+
+// Once the faults stop, the server comes back, unless the board has good reason to leave it.
+fn Audit.check_revival(edit self) {
+  @apply(:defect(:both, none))
+  @pass(2 * 86_400)
+  status = @bench.server.status()
+  expect status is :running
+    or @typed_shutdown
+    or @pressed_button
+    or (@bench.chip.is_worn_out and @bench.board?.has_stood_down == true)
+    or (status is :off and @may_stay_off)
 }
 
 fn random_happening(edit rng: random.Rng) -> Happening {
@@ -184,15 +219,7 @@ fn audit_random_run(seed: Int) -> Audit {
     }
   }
 
-  // Once the faults stop, the server comes back, unless the board has good reason to leave it.
-  audit.apply(:defect(:both, none))
-  audit.pass(2 * 86_400)
-  status = audit.bench.server.status()
-  expect status is :running
-    or audit.typed_shutdown
-    or audit.pressed_button
-    or audit.bench.board?.has_stood_down == true
-    or (status is :off and (audit.had_outage or audit.saved().stance is :left_off))
+  audit.check_revival()
   audit
 }
 
