@@ -69,7 +69,8 @@ pub spec fn shows_restart(previous: Reading?, reading: Reading) -> Bool {
 // Whether this reading starts the wait again.
 pub spec fn Watch.sees_progress(self, reading: Reading) -> Bool {
   last = @latest else return true
-  if not (last.is_on() and reading.is_on()) { return last.is_on() or reading.is_on() }
+  if last.is_on() != reading.is_on() { return true }
+  if not reading.is_on() { return reading.code != last.code }
   match reading.code {
     0x60..=0xCF => check_shows_progress(last, reading)
     0xE0..=0xEF => reading.heartbeat or @furthest < 0xE0
@@ -204,7 +205,9 @@ fn begins_boot(previous: Reading, reading: Reading) -> Bool {
 
 fn Watch.is_progress(self, previous: Reading, reading: Reading) -> Bool {
   if reading.is_on() != previous.is_on() { return true }
-  if not reading.is_on() { return false }
+
+  // A new code means that it has been on between the two readings.
+  if not reading.is_on() { return reading.code != previous.code }
   match reading.stage() {
     // A check may go back to the start for another pass, or work for a long time on one code.
     :disk_check => {

@@ -34,6 +34,11 @@ test "a hang gets no rougher a remedy than it needs" {
   expect_story("1h stall stopping; 1h reboot", [:reset, :recovered])
 }
 
+test "a server that trips again before the board sees it on still rests for 30 seconds" {
+  expect played("1m trip; 1m31s trip; 2m end").presses.starts == 1
+  expect played("1m trip; 1m31s trip; 2m1s end").presses.starts == 2
+}
+
 test "a busy server is waited for, but not forever" {
   expect_story("1h overload 30m", [:waited])
   expect_story("1h overload 5h", [:waited, :asked, :powered_on, :recovered])
