@@ -288,6 +288,14 @@ fn Board.decide(edit self, reading: Reading) -> Entry? {
     @memory.tried == old @memory.tried
   }
 
+  // Asking and resetting are each tried once, and nothing rougher comes before a reset.
+  claim match result?.event {
+    some(:asked) => reading.stage() is :running and not old @memory.tried.asking
+    some(:reset) => not old @memory.tried.reset and @memory.tried.reset
+    some(:cut | :chose_spare | :chose_main) => old @memory.tried.reset
+    else => true
+  }
+
   // The image stays selected until it fails or the owner shuts the server down.
   claim match result?.event {
     some(:chose_spare) => old @memory.image is :main and @memory.image is :spare

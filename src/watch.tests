@@ -71,6 +71,17 @@ test "a disk check makes progress by its draw alone, or by going back for anothe
   expect watch.verdict(patience) == :stuck(:silent)
 }
 
+test "a disk check is called slow after five minutes, counted from the last press" {
+  var watch = watching()
+  watch.see_busy(0x70, 300)
+  expect watch.verdict(patience) == :undecided
+  watch.see_busy(0x70, 2)
+  expect watch.verdict(patience) == :slow(:moving)
+  watch.start_over()
+  watch.see_busy(0x70, 2)
+  expect watch.verdict(patience) == :undecided
+}
+
 test "three boots that end in a restart are a loop, unless each was shut down" {
   is_orderly = each(false, true)
   var watch = watching()

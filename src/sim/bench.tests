@@ -44,6 +44,30 @@ test "a busy server is waited for, but not forever" {
   expect_story("1h overload 5h", [:waited, :asked, :powered_on, :recovered])
 }
 
+test "each wait makes its own entry" {
+  expect_story("1h overload 10m; 2h overload 10m", [:waited, :waited])
+  expect_story("1h overload 10m; 1h5m shutdown; 2h tap-button; 2h2m overload 10m", [
+    :waited,
+    :left_off,
+    :resumed,
+    :waited,
+    :booted,
+  ])
+}
+
+test "a server that its owner revives while the board is at its limit has recovered" {
+  expect_story("1h trip; 2h trip; 3h trip; 4h trip; 5h tap-button; 6h end", [
+    :power_restored,
+    :recovered,
+    :power_restored,
+    :recovered,
+    :power_restored,
+    :recovered,
+    :at_limit,
+    :recovered,
+  ])
+}
+
 test "a broken or looping image gives way to the spare, until the owner shuts down" {
   lines = "1h {each("break", "loop")} main {each("loader", "services")}; 1h reboot"
   bench = played(lines)
