@@ -94,6 +94,7 @@ pub proof fn a_damaged_byte_is_noticed(state: Memory, first: Block, second: Bloc
   claim contents_of(first, seal(state)) == :saved(state)
   claim contents_of(first, second) == :damaged
 
+  // Neither copy can be opened.
   fails_check(first, seal(state), i)
   fails_check(second, seal(state), j)
 
@@ -106,12 +107,7 @@ proof fn fails_check(damaged: Block, block: Block, at: Int) {
 
   claim not passes_check(damaged)
 
-  if at < 252 {
-    prove damaged[..252] == block[..252].with_item_at(at, damaged[at])
-    crc.crc32_shows_change(0, block[..252], at, damaged[at])
-  } else {
-    prove damaged[..252] == block[..252]
-  }
+  if at < 252 { crc.crc32_shows_change(0, block[..252], at, damaged[at]) }
 }
 
 spec fn passes_check(block: Block) -> Bool { crc.crc32_of(0, block[..252]) == block.load_le32(252) }
@@ -143,12 +139,7 @@ fn read_block(offset: Offset) -> Block {
   claim has_read_back(offset, result)
 
   var block = [u8(0); copy_size]
-  for i in 0..copy_size {
-    invariant every done in 0..i { was_read(offset + done, block[done]) }
-
-    block[i] = Eeprom.read(offset + i)
-  }
-
+  for i in 0..copy_size { block[i] = Eeprom.read(offset + i) }
   block
 }
 
@@ -161,8 +152,6 @@ fn write_block(offset: Offset, block: Block) -> Bool {
   claim if result { has_read_back(offset, block) }
 
   for i, byte in block {
-    invariant every done in 0..i { was_read(offset + done, block[done]) }
-
     if Eeprom.read(offset + i) == byte { continue }
     Eeprom.write(offset + i, byte)
     if Eeprom.read(offset + i) != byte { return false }
