@@ -284,6 +284,8 @@ fn Board.decide(edit self, reading: Reading) -> Entry? {
     @memory.tried == Tried {}
   } else if presses(result) {
     @memory.tried != Tried {}
+      and @memory.tried.asking == (old @memory.tried.asking or result?.event is some(:asked))
+      and @memory.tried.reset == (old @memory.tried.reset or result?.event is some(:reset))
   } else {
     @memory.tried == old @memory.tried
   }
@@ -291,7 +293,7 @@ fn Board.decide(edit self, reading: Reading) -> Entry? {
   // Asking and resetting are each tried once, and nothing rougher comes before a reset.
   claim match result?.event {
     some(:asked) => reading.stage() is :running and not old @memory.tried.asking
-    some(:reset) => not old @memory.tried.reset and @memory.tried.reset
+    some(:reset) => not old @memory.tried.reset
     some(:cut | :chose_spare | :chose_main) => old @memory.tried.reset
     else => true
   }
