@@ -4,6 +4,7 @@
 - **What is the limit on power cycles?** The spec gives no number. It's three in any 24 hours. Switching on a server that lost power, or that shut down at the board's request, counts too. Resets don't.
 - **When has a disk check stopped showing progress?** After a whole hour with no change of code, no swing in power draw and no heartbeat. A stuck check whose disks keep seeking is waited on forever.
 - **What if the server is off and there's no sign of why?** A mains outage wipes the signs of a deliberate shutdown, so the board leaves such a server off, even if it was about to switch it on. A server that was on before the outage comes back by itself.
+- **What if I start the server again while the board has no power?** If the board next finds it off, or showing a reboot's codes, it can't tell that from the shutdown that it remembers. It leaves the server alone, even if that reboot has hung, so rule 2 wins over rule 6. After an outage, only a server that's found off is left.
 - **When has a boot failed?** Whenever it doesn't end in five minutes of steady heartbeat.
 
 ## Rules that must always hold
@@ -16,14 +17,16 @@
 
 ## Other rules that a user would notice
 - A shutdown is deliberate if the server posts a halting code, or someone presses the case's button. The board leaves it alone even if it then hangs.
-- A server that loses power with no such sign is switched on after 30 seconds.
+- A server that loses power with no such sign is switched on 30 seconds after the last sign that it was on.
 - The board doesn't cut the power or ask for a shutdown unless the limit also lets it switch the server on again.
 - The spare image stays selected until the owner next shuts the server down, or it fails too.
 - The first good boot sets the timings, and each later one moves them a quarter of the way.
-- A boot isn't learned if it's from the spare image, the board missed its start, or a stage took over an hour. A disk check is never timed.
+- A boot isn't learned if it's from the spare image, the board missed its start, its codes fell back to an earlier stage, or a stage took over an hour. A disk check is never timed.
 - The board has no calendar. Its clock counts the time that it's awake, and a restart sets it back by up to 10 minutes. So the history's times can lag the timeline's, and the limit can last longer than 24 hours, but never less. After 136 years the clock stops.
+- A boot code that falls back isn't progress, unless it's the firmware's, it follows a disk check, or it's the first move after the board pressed something.
+- The owner's shutdown, or five minutes of health, makes the board begin again from the gentlest remedy.
 - A board that restarts begins its current wait again.
 - The history keeps the latest 26 entries, and restarts in a row share one. A press is recorded before it's made, so one that's followed at once by a restart may not have happened.
-- A board whose memory is damaged in both copies forgets its history and timings, and makes no power cycles for 24 hours.
+- A board whose memory is damaged in both copies forgets its history, timings and choice of image, and makes no power cycles for 24 hours.
 - A board that can't save presses nothing until it restarts and can.
 - The EEPROM file is saved when a run ends. If another run changed it meanwhile, it's left as that run saved it, and this one exits with 1.

@@ -56,24 +56,41 @@ An IMAGE is `main`, `spare` or `both`. A STAGE is `firmware`, `loader`, `kernel`
 
 ## What's proved
 
-These are proved of each second of the firmware, for any readings.
+**Each second of the firmware,** for any readings:
 
-- The board presses nothing in a second when a disk check shows progress, nor until its count of still seconds reaches an hour. Progress or a restart sets that count to zero, and it can't run ahead.
-- It presses nothing while there's a sign of a deliberate shutdown, nor afterward while the server stays off. It never switches on a server whose signs an outage has wiped.
-- The timings only change on a heartbeat after five minutes of steady running, and only toward those of the boot being timed. That boot is forgotten if the server loses power or restarts, or the board presses anything.
-- A cut or a power-on is only allowed once the third before it is 24 hours old by the board's clock, which gains at most a second each second. Encoding, decoding and starting up don't alter that record or the clock, and a damaged memory counts as having used the whole limit.
-- The board presses at most one thing each second, and only after it has saved that decision.
-- The firmware never panics or uses the heap.
+- The board presses nothing in a second when a disk check shows progress, nor until the check has been still for an hour.
+- It presses nothing while there's a sign of a deliberate shutdown, nor afterward while the server stays off. It saves that at once. It never switches on a server whose signs an outage has wiped.
+- Any other server that's off is switched on 30 seconds after the last sign that it was on, if the limit allows. A server is never asked to shut down or cut unless the limit allows a power-on too.
+- A server that's on gets the whole wait in the table above, unless it's starting a fourth boot without having been healthy. When the wait is over, the board presses something unless the limit is reached or it's leaving the server to its owner. It presses nothing on a running server's heartbeat.
+- Until the server is healthy or its owner shuts it down, asking and a plain reset are each tried once at most, and nothing rougher comes before that reset. The image only changes as a remedy, or at such a shutdown.
+- The timings only change on a heartbeat after five minutes of steady running, with the main image selected, and only toward those of the boot being timed. That boot is forgotten if the server loses power, shuts down, restarts or falls back a stage, or the board presses anything.
+- The board presses at most one thing, and only after it has saved that decision as the newest entry in its history. It carries out each decision that it has saved, and only stops deciding if a save fails. Its clock is saved every 10 minutes.
+- The firmware never panics or uses the heap. No other code uses the wires or writes to the EEPROM.
+
+**Saving and restarting:**
+
+- Every memory reads back as it was encoded. A save only succeeds if both copies read back, and doesn't touch the second until the first has.
+- A load finds the saved memory in a whole first copy, or in a whole second one if the first fails its checksum. One damaged byte loses nothing. One in each copy is noticed, and isn't taken for a new chip.
+- A start presses nothing, keeps all that it loaded, and mends both copies before it saves anything new. A damaged memory counts as having used the whole limit.
+
+**The limit, over a run of any length:** no 24 hours of real time have four cuts or four power-ons, however often the board restarts.
+
+### Where the proofs stop
+
+- The proof of the limit supposes that the board ticks at most once a second. It also supposes that after the first press, a restart finds either damage or a memory that's no older than the latest press. That follows from the rules on saving, but by an argument in src/limit.stet and not by a proof.
+- A copy that's half written, or damaged in several bytes, could pass its CRC-32 by a chance of about one in four billion. The proofs also take it that the chip keeps a byte that has read back, and that a write harms no other byte.
+- The board only knows its readings, and the proofs know no more. A restart that leaves the code as it was can't be seen. A chip whose first copy is spoiled and whose second is all erased looks new.
+- The waits are counted by the board, from the last progress, press or restart of its own.
 
 ## What's only tested
 
-- The EEPROM gives back what was last saved, after a loss of power at any byte or any one flipped bit. The limit's survival across restarts rests on this, and so does remembering a shutdown.
-- The board revives what can be revived, by the gentlest remedy, and leaves a healthy server alone.
-- The rules above hold over whole runs by real time, in 200 random runs that mix every kind of event.
-- The simulator, the scenario reader and the account's wording.
+- A loss of power at any byte of a save, and again at any byte of the next start, leaves the old memory or the new one.
+- The remedies do revive the server, and come in the rest of their order. A good boot is learned.
+- The rules hold against what the simulated server really did, by real time, in 400 random runs that mix every kind of event. They check the wait before each press and the learned timings, and half of them that the server comes back.
+- The simulator, the scenario reader, the command line, and which waits the account records and how it words them.
 
-The simulated server holds still while the board reads, saves and presses. On real hardware it could change in between.
+Nothing in the firmware is left to a check at run time. The simulated server holds still while the board reads, saves and presses. On real hardware it could change in between.
 
 ## The code
 
-src/board.stet is the firmware's entry point. It reaches the world only through two ports: `Wires`, in src/signals.stet with the progress codes, and `Eeprom`, in src/storage.stet. src/memory.stet has the layout of the saved bytes, and src/sim/ has the simulator.
+src/board.stet is the firmware's entry point. It reaches the world only through two ports: `Wires`, in src/signals.stet with the progress codes, and `Eeprom`, in src/storage.stet. src/memory.stet has the layout of the saved bytes, and src/sim/ has the simulator. src/waits.stet and src/limit.stet are only for the proofs, and aren't built.
