@@ -119,6 +119,12 @@ test "a deliberate shutdown stands, whatever happens to the board" {
   }
 }
 
+test "a shutdown stands if the server crashes on the way down, and its restart goes wrong" {
+  trouble = each("1h20s trip", "1h20s hang kernel", "1h2m hang services")
+  later = each("3h end", "1h3m board-restart")
+  expect played("1h loop main halting; 1h shutdown; {trouble}; {later}").presses == Presses {}
+}
+
 test "the owner's shutdown wins over a power-on that the board still owed" {
   bench = played("1h hang services; 1h2m20s board-off 2h; 1h10m tap-button; 1h20m shutdown")
   expect bench.server.status() == :off and bench.presses == Presses { requests: 1 }
