@@ -14,10 +14,14 @@ type Audit {
   bench: Bench = Bench.new(Chip {}),
   cuts: List<Int> = [],
   starts: List<Int> = [],
+  // A shutdown stands until the owner starts the server, or it has been back up for five minutes.
   typed_shutdown: Bool = false,
   pressed_button: Bool = false,
   // Whether it was shut down, or off in an outage, and the board hasn't seen it on since.
   may_stay_off: Bool = false,
+  // Whether the board saw it restart while halting, and hasn't seen it off or healthy since.
+  has_come_back: Bool = false,
+  watched_for: Int = 0,
   last_check_progress: Int = -3600,
   running_for: Int = 0,
   up_for: Int = 0,
@@ -58,22 +62,26 @@ fn Audit.pass(edit self, seconds: Int) {
   for _ in 0..seconds {
     status = @bench.server.status()
     reading = with Wires = copy @bench.server { Wires.read() }
+    previous = @previous
     @follow_server(status, reading)
 
     earlier = @bench.presses
     was_awake = @bench.board is not none
     outcome = @bench.run_board()
     if not was_awake { @wait_began = @bench.now }
-    if was_awake and outcome is not :lost_power and status is :booting | :running {
-      @may_stay_off = reading.is_deliberate()
-    }
+    @watched_for = if was_awake and outcome is not :lost_power { @watched_for + 1 } else { 0 }
+    @follow_shutdown(status, previous, reading)
 
     if @bench.presses != earlier {
       @check_wait(status, reading.stage())
       @check_press(earlier, status is not :off and reading.stage() is :disk_check)
     }
 
-    if outcome is :recorded(entry) { @check_timings(entry) }
+    if outcome is :recorded(entry) {
+      if entry.event is :memory_lost { @has_come_back = false }
+      @check_timings(entry)
+    }
+
     @bench.advance()
   }
 }
@@ -84,7 +92,6 @@ fn Audit.follow_server(edit self, status: Status, reading: Reading) {
   @up_for = if status is :running | :overloaded { @up_for + 1 } else { 0 }
   @overloaded_for = if status is :overloaded { @overloaded_for + 1 } else { 0 }
   if status is :checking_disks { @last_check_progress = @bench.now }
-  if status is :booting { @typed_shutdown = false }  // It crashed on the way down, and restarted.
 
   previous = replace(edit @previous, reading)
   has_switched = reading.is_on() != previous.is_on()
@@ -100,6 +107,21 @@ fn Audit.follow_server(edit self, status: Status, reading: Reading) {
   // The board may count a short gap in the heartbeat as health, so this errs toward a first
   // attempt.
   if reading.is_deliberate() or @up_for >= 240 { @is_second_attempt = false }
+}
+
+fn Audit.follow_shutdown(edit self, status: Status, previous: Reading, reading: Reading) {
+  if @watched_for > 0 and status is :booting | :running { @may_stay_off = reading.is_deliberate() }
+  if @up_for >= 300 { @typed_shutdown = false }
+  if (@watched_for > 0 and status is :off) or min(@watched_for, @running_for) > 305 {
+    @has_come_back = false
+  }
+
+  if previous.stage() is :halting and status is :booting and previous.is_on() {
+    @has_come_back = @has_come_back or @watched_for > 1
+  }
+
+  // A board that missed the crash can't tell it from the owner starting the server.
+  if status is :booting and not @has_come_back { @typed_shutdown = false }
 }
 
 // A press has to come after the whole wait in README.md's table, or at the start of a fourth boot.
@@ -171,6 +193,7 @@ fn Audit.check_revival(edit self) {
   expect status is :running
     or @typed_shutdown
     or @pressed_button
+    or @has_come_back
     or (@bench.chip.is_worn_out and @bench.board?.has_stood_down == true)
     or (status is :off and @may_stay_off)
 }
@@ -258,6 +281,28 @@ test "the rules hold in random runs of fast, slow and troubled boots" {
   }
 
   expect resets >= 200
+}
+
+test "the rules hold in random runs of shutdowns that go wrong" {
+  set_time_limit(120s)
+  var crashes = 0
+  for seed in 0..200 {
+    var rng = random.new(seed), audit = Audit {}
+    audit.pass(10)
+    audit.apply(:defect(:both, :restarts([Stage.halting, :halting, :stopping][rng.below(3)])))
+    for _ in 0..6 {
+      audit.apply(:owner([Owner.shutdown, :shutdown, :tap_button][rng.below(3)]))
+      for _ in 0..3 {
+        audit.pass(rng.below([20, 400, 2000][rng.below(3)]))
+        if audit.has_come_back { crashes += 1 }
+        audit.apply(random_happening(edit rng))
+      }
+    }
+
+    audit.check_revival()
+  }
+
+  expect crashes >= 200
 }
 
 test "a server that restarts itself every half hour isn't taken for a loop" {
