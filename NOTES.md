@@ -5,6 +5,7 @@
 - **When has a disk check stopped showing progress?** After a whole hour with no change of code, no swing in power draw and no heartbeat. A stuck check whose disks keep seeking is waited on forever.
 - **What if the server is off and there's no sign of why?** A mains outage wipes the signs of a deliberate shutdown, so the board leaves such a server off, even if it was about to switch it on. A server that was on before the outage comes back by itself.
 - **What if I start the server again while the board has no power?** If the board next finds it off, or showing a reboot's codes, it can't tell that from the shutdown that it remembers. It leaves the server alone, even if that reboot has hung, so rule 2 wins over rule 6. After an outage, only a server that's found off is left.
+- **What if the server restarts instead of switching off?** The board leaves it alone, even if it hangs or loses power. If it stays healthy for five minutes, the board takes it that the shutdown failed, and revives it from then on. The alternative is to leave it until it has been off, which leaves it unprotected if I carry on using it.
 - **When has a boot failed?** Whenever it doesn't end in five minutes of steady heartbeat.
 
 ## Rules that must always hold
@@ -17,6 +18,7 @@
 
 ## Other rules that a user would notice
 - A shutdown is deliberate if the server posts a halting code, or someone presses the case's button. The board leaves it alone even if it then hangs.
+- Starting the server within a second of it halting looks like a restart on the way down, so the board leaves that boot alone.
 - A server that loses power with no such sign is switched on 30 seconds after the last sign that it was on.
 - The board doesn't cut the power or ask for a shutdown unless the limit also lets it switch the server on again.
 - The spare image stays selected until the owner next shuts the server down, or it fails too.

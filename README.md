@@ -59,7 +59,7 @@ An IMAGE is `main`, `spare` or `both`. A STAGE is `firmware`, `loader`, `kernel`
 **Each second of the firmware,** for any readings:
 
 - The board presses nothing in a second when a disk check shows progress, nor until the check has been still for an hour.
-- It presses nothing while there's a sign of a deliberate shutdown, nor afterward while the server stays off. It saves that at once. It never switches on a server whose signs an outage has wiped.
+- It presses nothing while there's a sign of a deliberate shutdown, nor afterward while the server stays off. If it sees the server restart on the way down, it presses nothing until that server has been healthy, or off and on again. It saves all that at once. It never switches on a server whose signs an outage has wiped.
 - Any other server that's off is switched on 30 seconds after the last sign that it was on, if the limit allows. A server is never asked to shut down or cut unless the limit allows a power-on too.
 - A server that's on gets the whole wait in the table above, unless it's starting a fourth boot without having been healthy. When the wait is over, the board presses something unless the limit is reached or it's leaving the server to its owner. It presses nothing on a running server's heartbeat.
 - Until the server is healthy or its owner shuts it down, asking and a plain reset are each tried once at most, and nothing rougher comes before that reset. The image only changes as a remedy, or at such a shutdown.

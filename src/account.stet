@@ -29,6 +29,7 @@ pub fn describe(entry: Entry) -> Text {
     :left_off => "Someone shut the server down on purpose. Left it alone."
     :found_off => "The server was off after an outage, perhaps on purpose. Left it alone."
     :resumed => "The server was on again. Went back to watching it."
+    :came_back => "The server restarted instead of switching off. Left it alone unless it stays up."
   }
 
   if entry.symptom is some(symptom) { "{evidence(entry, symptom)} {deed}" } else { deed }

@@ -206,7 +206,7 @@ fn Board.decide(edit self, reading: Reading) -> Entry? {
   // A shutdown and new timings each make an entry, so they're saved at once.
   claim if result is none {
     @memory.timings == old @memory.timings
-      and (old @memory.stance is :left_off or @memory.stance is not :left_off)
+      and (@memory.stance == old @memory.stance or @memory.stance is not (:left_off | :came_back))
   }
 
   // Each reading is counted, and only a press starts the counts again.
@@ -219,7 +219,7 @@ fn Board.decide(edit self, reading: Reading) -> Entry? {
   // A server that's on gets its whole wait. Then the board acts, unless the limit forbids all
   // that's left to try.
   spec is_watching =
-    old @memory.stance is not (:left_off | :found_off) and not reading.is_deliberate()
+    old @memory.stance is not (:left_off | :found_off | :came_back) and not reading.is_deliberate()
   spec is_overdue = is_watching and waits.is_overdue(old @memory, old @watch, reading)
   claim if reading.is_on() and presses(result) { is_overdue }
   claim if reading.is_on() and is_overdue and not presses(result) {
@@ -266,20 +266,38 @@ fn Board.decide(edit self, reading: Reading) -> Entry? {
     not presses(result) and @memory.stance is :left_off
   }
 
+  // Nor is it undone if the server restarts on its way down, unless that ends in health.
+  spec has_crashed = old @memory.stance is :left_off
+    and old @watch.latest is some(last)
+    and last.is_on()
+    and last.code >= 0xF8
+    and not last.pressed_by_hand
+    and reading.is_on()
+    and reading.code < 0xF0
+  spec is_steady = reading.heartbeat and (old @watch).steady_with(reading) >= 300
+  claim if has_crashed or (old @memory.stance is :came_back and not is_steady) {
+    not presses(result) and @memory.stance is :left_off | :came_back
+  }
+
   claim if reading.code == 0 and not reading.is_on() { not presses(result) }
 
   // The board leaves a server for no other reason, and watches it again once it's back on.
   claim if is_watching and (reading.is_on() or reading.code != 0) {
-    @memory.stance is not (:left_off | :found_off)
+    @memory.stance is not (:left_off | :found_off | :came_back)
   }
 
   claim if not is_watching and not reading.is_deliberate() {
     is_back = reading.is_on() and (reading.code < 0xF0 or old @memory.stance is :found_off)
-    @memory.stance == if is_back { :watching } else { old @memory.stance }
+    @memory.stance == match old @memory.stance {
+      :came_back if not reading.is_on() => :left_off
+      :came_back => if is_steady { :watching } else { :came_back }
+      _ if has_crashed => :came_back
+      else => if is_back { :watching } else { old @memory.stance }
+    }
   }
 
   // What has been tried is remembered until the server is healthy or its owner shuts it down.
-  spec is_healthy = is_watching and reading.heartbeat and (old @watch).steady_with(reading) >= 300
+  spec is_healthy = is_watching and is_steady
   claim if reading.is_deliberate() or is_healthy {
     @memory.tried == Tried {}
   } else if presses(result) {
@@ -343,8 +361,9 @@ fn Board.decide(edit self, reading: Reading) -> Entry? {
 
   // After 136 years the clock stops, and so no allowance comes back.
   if Time.of(@memory.clock + 1) is some(now) { @memory.clock = now }
+  previous = @watch.latest
   @watch.observe(reading)
-  entry = try @respond(reading)
+  entry = try @respond(previous, reading)
   @memory.history.add(entry)
   entry
 }
@@ -355,16 +374,14 @@ spec fn is_charged(earlier: Allowance, later: Allowance, now: Time, is_used: Boo
   if is_used { earlier.has_room(now) and later == earlier.spent(now) } else { later == earlier }
 }
 
-fn Board.respond(edit self, reading: Reading) -> Entry? {
-  if @memory.stance is :left_off | :found_off and not reading.is_deliberate() {
-    // A reboot's codes may be part of the same deliberate shutdown.
-    is_going_down = @memory.stance is :left_off and reading.stage() is :stopping
-    if not reading.is_on() or is_going_down { return none }
-    return @take_stance(:watching, @entry(:resumed, reading))
+fn Board.respond(edit self, previous: Reading?, reading: Reading) -> Entry? {
+  is_unusual = @memory.tried.anything() or @memory.image is :spare
+  verdict = @watch.verdict(@memory.timings.patience(reading.stage(), is_unusual))
+  if @memory.stance is :left_off | :found_off | :came_back and not reading.is_deliberate() {
+    return @leave_to_owner(previous, reading, verdict is :healthy)
   }
 
-  is_unusual = @memory.tried.anything() or @memory.image is :spare
-  match @watch.verdict(@memory.timings.patience(reading.stage(), is_unusual)) {
+  match verdict {
     :undecided => none
     :healthy => @close_case(reading)
     :slow(symptom) => @excuse(reading, symptom)
@@ -378,6 +395,29 @@ fn Board.respond(edit self, reading: Reading) -> Entry? {
       @excused.fill(false)
       @take_stance(:left_off, @entry(:left_off, reading))
     }
+  }
+}
+
+// Presses nothing, and only looks for a reason to watch the server again.
+fn Board.leave_to_owner(
+  edit self,
+  previous: Reading?,
+  reading: Reading,
+  is_healthy: Bool,
+) -> Entry? {
+  // To start the server, the owner has to let it switch off first. That clears the button's latch.
+  was_halting = previous is some(last)
+    and last.is_on()
+    and last.stage() is :halting
+    and not last.pressed_by_hand
+  match @memory.stance {
+    :came_back if not reading.is_on() => @take_stance(:left_off, @entry(:left_off, reading))
+    :came_back if not is_healthy => none
+    _ if not reading.is_on() => none
+    // A reboot's codes may be part of the same deliberate shutdown.
+    :left_off if reading.stage() is :stopping => none
+    :left_off if was_halting => @take_stance(:came_back, @entry(:came_back, reading))
+    else => @take_stance(:watching, @entry(:resumed, reading))
   }
 }
 

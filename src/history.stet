@@ -25,6 +25,7 @@ pub type Event =
   | left_off
   | found_off
   | resumed
+  | came_back
 
 pub data Entry {
   at: u32,

@@ -43,6 +43,7 @@ pub type Stance =
   | at_limit   // it's waiting for the limit on power cycles
   | left_off   // a person shut the server down
   | found_off  // the server is off, and the board can't tell why
+  | came_back  // a person shut the server down, but it restarted instead of switching off
 
 pub data Memory {
   // The board has no calendar. This counts the seconds that it has been awake, and goes back to its

@@ -125,6 +125,16 @@ test "a shutdown stands if the server crashes on the way down, and its restart g
   expect played("1h loop main halting; 1h shutdown; {trouble}; {later}").presses == Presses {}
 }
 
+test "after a crash on the way down, a server is watched again once it's healthy or is started" {
+  lines = "1h loop main halting; 1h shutdown"
+  rescue: List<Event> = [:asked, :reset, :recovered]
+  expect_story("{lines}; 2h hang kernel", [Event.left_off, :came_back, :resumed, :booted] + rescue)
+  expect_story(
+    "{lines}; 1h20s trip; 2h tap-button; 2h2m hang kernel",
+    [Event.left_off, :came_back, :left_off, :resumed] + rescue,
+  )
+}
+
 test "the owner's shutdown wins over a power-on that the board still owed" {
   bench = played("1h hang services; 1h2m20s board-off 2h; 1h10m tap-button; 1h20m shutdown")
   expect bench.server.status() == :off and bench.presses == Presses { requests: 1 }
