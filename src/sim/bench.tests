@@ -105,6 +105,17 @@ test "a disk check may take days, but one that has stopped is reset after an hou
   expect_story("1h stall disk-check; 1h reboot", [:reset, :recovered])
 }
 
+fn timeline(lines: Str) -> Text {
+  var bench = Bench.new(Chip {}), text = ""
+  bench.play(scenario.parse(lines.replace(";", "\n")), line => text.add(line))
+  text
+}
+
+test "the account of a boot's time includes its disk check" {
+  expect timeline("1h slow disk-check 5h; 1h reboot").contains("The boot took 5h1m1s.")
+  expect timeline("1h slow disk-check 20h; 1h reboot").contains("The boot took at least 18h12m15s.")
+}
+
 test "a deliberate shutdown stands, whatever happens to the board" {
   action = each("shutdown", "tap-button", "hold-button")
   for lines in [
