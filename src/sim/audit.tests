@@ -72,6 +72,7 @@ fn Audit.pass(edit self, seconds: Int) {
     @watched_for = if was_awake and outcome is not :lost_power { @watched_for + 1 } else { 0 }
     @follow_shutdown(status, previous, reading)
 
+    if outcome is :recorded(entry) { @check_account(entry) }
     if @bench.presses != earlier {
       @check_wait(status, reading.stage())
       @check_press(earlier, status is not :off and reading.stage() is :disk_check)
@@ -166,6 +167,21 @@ fn Audit.check_press(edit self, earlier: Presses, is_in_check: Bool) {
   state = @saved()
   newest = state.history.get(state.history.size() - 1)
   expect newest.at == state.clock and (newest.event is :cut) == (@bench.presses.cuts > earlier.cuts)
+}
+
+// A boot's time, and a time without progress, have to be what really passed.
+fn Audit.check_account(self, entry: Entry) {
+  if entry.event is :booted | :recovered and entry.amount > 0 {
+    expect entry.amount == min(@boot_seconds[..Int(Stage.running)].sum(), 65_535)
+  }
+
+  // A board takes its first reading a second after it starts. A working check's disks only seek
+  // every few seconds.
+  if entry.symptom is some(:silent | :busy) {
+    is_in_check = @previous.stage() is :disk_check
+    began = if is_in_check { max(@wait_began, @last_check_progress) } else { @wait_began }
+    expect (min(@bench.now - began, 65_535) - entry.amount).abs() <= if is_in_check { 4 } else { 1 }
+  }
 }
 
 fn Audit.check_timings(edit self, entry: Entry) {
