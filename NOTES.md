@@ -23,7 +23,7 @@
 - The board doesn't cut the power or ask for a shutdown unless the limit also lets it switch the server on again.
 - The spare image stays selected until the owner next shuts the server down, or it fails too.
 - The first good boot sets the timings, and each later one moves them a quarter of the way.
-- A boot isn't learned if it's from the spare image, the board missed its start, its codes fell back to an earlier stage, or a stage took over an hour. A disk check is never timed.
+- A boot isn't learned if it's from the spare image, the board missed its start, its codes fell back to an earlier stage, or a stage took over an hour. A disk check's time is never learned, though the account includes it in the boot's.
 - The board has no calendar. Its clock counts the time that it's awake, and a restart sets it back by up to 10 minutes. So the history's times can lag the timeline's, and the limit can last longer than 24 hours, but never less. After 136 years the clock stops.
 - A boot code that falls back isn't progress, unless it's the firmware's, it follows a disk check, or it's the first move after the board pressed something.
 - The owner's shutdown, or five minutes of health, makes the board begin again from the gentlest remedy.

@@ -8,7 +8,7 @@ import ./watch { Symptom }
 
 // What the board saw, and then what it did.
 pub fn describe(entry: Entry) -> Text {
-  boot_time = if entry.amount > 0 { " The boot took {duration(entry.amount)}." } else { "" }
+  boot_time = if entry.amount > 0 { " The boot took {time_in(entry)}." } else { "" }
   deed: Text = match entry.event {
     :first_start => "Started with a blank memory."
     :restarted if entry.amount == 1 => "The board restarted."
@@ -40,7 +40,7 @@ const at_limit = "Waited, since the limit on power cycles was reached."
 fn evidence(entry: Entry, symptom: Symptom) -> Text {
   stage = signals.stage_of(entry.code)
   place = "{stage.title} (code 0x{entry.code.hex(2)})"
-  time = "{at_least(entry)}{duration(entry.amount)}"
+  time = time_in(entry)
   lack = if stage is :running { "No heartbeat" } else { "No progress in {place}" }
   match symptom {
     :silent => "{lack} for {time}, and the power draw was flat."
@@ -49,6 +49,8 @@ fn evidence(entry: Entry, symptom: Symptom) -> Text {
     :looping => "The server kept restarting before it was healthy."
   }
 }
+
+fn time_in(entry: Entry) -> Text { "{at_least(entry)}{duration(entry.amount)}" }
 
 fn at_least(entry: Entry) -> Str {
   if entry.amount == u16.max_value() { "at least " } else { "" }

@@ -450,7 +450,7 @@ fn Board.close_case(edit self, reading: Reading) -> Entry? {
 
   // The spare image may be quite a different system, so it doesn't teach what's usual.
   if @memory.image is :main { @memory.timings.learn(boot) }
-  @entry(if had_trouble { :recovered } else { :booted }, reading, amount: boot.total())
+  @entry(if had_trouble { :recovered } else { :booted }, reading, amount: @watch.booting)
 }
 
 fn Board.excuse(edit self, reading: Reading, symptom: Symptom) -> Entry? {

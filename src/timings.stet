@@ -44,8 +44,6 @@ pub fn Timings.with_second_in(self, stage: Stage) -> Timings? {
   longer
 }
 
-pub fn Timings.total(self) -> u16 { u16(@laps[0] + @laps[1] + @laps[2] + @laps[3]) }
-
 pub fn Timings.learn(edit self, boot: Timings) {
   claim every i in 0..4 { @laps[i] == blend((old @laps)[i], boot.laps[i]) }
 

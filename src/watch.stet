@@ -39,6 +39,7 @@ pub type Watch {
   pub readonly latest: Reading? = none,
   pub readonly quiet: u16 = 0,     // since the last sign of progress
   pub readonly in_stage: u16 = 0,  // since this stage began
+  pub readonly booting: u16 = 0,   // that the latest boot has taken, with its disk check
   pub readonly steady: u16 = 0,    // of unbroken heartbeat
   flat: u16 = 0,                   // since the power draw last swung
   furthest: u8 = 0,                // the code at the last sign of progress
@@ -183,6 +184,7 @@ pub fn Watch.observe(edit self, reading: Reading) {
   if is_new_boot {
     @unfinished_boots = @unfinished_boots.saturating_add(1)
     @boot = Timings {}
+    @booting = 0
   } else if stage.first_code < previous.stage().first_code {
     // It may have restarted unseen, and the failed attempt mustn't count toward the next.
     @boot = none
@@ -194,6 +196,7 @@ pub fn Watch.observe(edit self, reading: Reading) {
   }
 
   if @steady >= probation { @unfinished_boots = 0 }
+  if reading.code < Stage.running.first_code { @booting = @booting.saturating_add(1) }
   if @boot is some(so_far) { @boot = so_far.with_second_in(stage) }
 }
 
