@@ -205,3 +205,29 @@ test "losing power at any write in a rescue doesn't spoil it" {
 test "a board whose EEPROM has worn out presses nothing" {
   expect played("1h wear-out; 2h hang kernel; 3h board-restart").presses == Presses {}
 }
+
+test "a stall, a defect, an overload or a brownout doesn't cancel an earlier one" {
+  expect_story("1h stall loader; 1h stall kernel; 1h reboot", [
+    :reset,
+    :cut,
+    :powered_on,
+    :recovered,
+  ])
+  expect played("1h break main kernel; 1h break main halting; 1h reboot").server.image == :spare
+  expect_story("1h overload 20m; 1h1m overload 1s", [:waited])
+  expect timeline("1h brownout 3; 1h brownout 8").count("Lost power while saving.") == 2
+}
+
+test "a broken stage still hangs if it's made shorter midway" {
+  lines = "1h break main kernel; 1h slow kernel 1h; 1h reboot; 1h10m slow kernel 1m; 1h15m end"
+  expect played(lines).server.status() == :hung
+}
+
+test "every boot checks its disks once the check has a usual time" {
+  expect timeline("1h usual disk-check 5h; 1h reboot; 9h reboot").count("checking its disks") == 2
+}
+
+test "the images share their firmware, so repairing one repairs it for both" {
+  lines = "1h break main kernel; 1h reboot; 3h break both firmware; 3h reboot; 4h repair main"
+  expect played("{lines}; 3d end").server.status() == :running
+}
