@@ -231,3 +231,8 @@ test "the images share their firmware, so repairing one repairs it for both" {
   lines = "1h break main kernel; 1h reboot; 3h break both firmware; 3h reboot; 4h repair main"
   expect played("{lines}; 3d end").server.status() == :running
 }
+
+test "each brownout strikes, however many are coming" (counts: Set<u8>) {
+  lines = counts.map(count => "1h brownout {count};").join("")
+  expect timeline("{lines} 8h end").count("Lost power while saving.") == counts.size
+}
