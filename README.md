@@ -42,17 +42,17 @@ A scenario has a line for each event, in order of time, and `#` begins a comment
 | `overload TIME` | It's too busy to send a heartbeat |
 | `trip` | Its power supply switches off |
 | `outage TIME` | The mains fails, for the board too |
-| `stall STAGE` | It hangs the next time that it's in that stage |
+| `stall STAGE` | It hangs the next time that it's halfway through that stage |
 | `slow STAGE TIME` | That stage takes this long, until it has finished once |
 | `usual STAGE TIME` | That stage takes this long from now on |
-| `break IMAGE STAGE`, `loop IMAGE STAGE` | That image hangs, or restarts, in that stage every time |
-| `repair IMAGE` | Undoes `break` and `loop` |
+| `break IMAGE STAGE`, `loop IMAGE STAGE` | That image hangs, or restarts, halfway through that stage every time |
+| `repair IMAGE` | Undoes `break` and `loop`, in that image and in the firmware that both share |
 | `board-restart`, `board-off TIME` | The board loses power |
 | `brownout N` | The board loses power as it writes a byte to its EEPROM, after N more |
 | `corrupt ADDRESS`, `wear-out` | The EEPROM's byte at 0 to 511 is flipped, or it stops taking writes |
 | `end` | The run ends. Otherwise it ends a day after the last event |
 
-An IMAGE is `main`, `spare` or `both`. A STAGE is `firmware`, `loader`, `kernel`, `disk-check`, `services`, `running`, `stopping` (for a reboot or the button) or `halting` (for `shutdown`). A boot only checks its disks if an event has named that stage, as in `slow disk-check 5h`.
+An IMAGE is `main`, `spare` or `both`. A STAGE is `firmware`, `loader`, `kernel`, `disk-check`, `services`, `running`, `stopping` (for a reboot or the button) or `halting` (for `shutdown`). A boot only checks its disks if an event has named that stage, as in `slow disk-check 5h`. `running` never ends, but counts as 2 minutes long, so its faults strike a minute after a boot. Faults add up, except that a stage has one length, and one `break` or `loop` for each image, so the later line wins.
 
 ## What's proved
 

@@ -16,9 +16,9 @@ const later = memory_at(2_000_000)
 
 // Saves with a brownout on the way, and then gives the chip its power back.
 fn try_save(edit eeprom: Chip, state: Memory, brownout: Brownout? = none) -> Bool {
-  eeprom.brownout = brownout
+  if brownout is some(coming) { eeprom.brownouts.push(coming) }
   is_saved = with Eeprom = edit eeprom { save(state) }
-  eeprom.brownout = none
+  eeprom.brownouts.clear()
   eeprom.interrupted = none
   is_saved
 }
@@ -57,7 +57,7 @@ test "losing power at any byte of a save, and of the next start, leaves the old 
       :saved(found) = contents(eeprom) else panic("the memory was lost")
       expect found == later or (found == earlier and not is_saved)
 
-      eeprom.brownout = Brownout { writes: second_writes, torn }
+      eeprom.brownouts.push(Brownout { writes: second_writes, torn })
       _ = with Eeprom = edit eeprom, Wires = Server.new() { board.start() }
       eeprom.interrupted = none
       var next = copy found

@@ -43,7 +43,7 @@ pub fn Bench.apply(edit self, happening: Happening) -> Bool {
       @stop_board(seconds)
     }
     :board_off(seconds) => @stop_board(seconds)
-    :brownout(writes) => @chip.brownout = Brownout { writes, torn: u8.wrap(@now * 167) }
+    :brownout(writes) => @chip.brownouts.push(Brownout { writes, torn: u8.wrap(@now * 167) })
     :corrupt(address) => @chip.bytes[address] ^= 0xFF
     :wear_out => @chip.is_worn_out = true
     :end => {}

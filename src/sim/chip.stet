@@ -6,7 +6,7 @@ pub data Brownout { writes: Size, torn: u8 }
 
 pub data Chip {
   bytes: [u8; eeprom_size] = [erased; eeprom_size],
-  brownout: Brownout? = none,
+  brownouts: List<Brownout> = [],
   // The byte that was being written when the power failed, until the power is back.
   interrupted: u8? = none,
   is_worn_out: Bool = false,
@@ -22,13 +22,12 @@ pub Chip is Eeprom {
   fn write(edit self, address: Address, byte: u8) {
     if @interrupted is not none or @is_worn_out { return }
     @bytes[address] = byte
-    coming = @brownout else return
-    if coming.writes > 0 {
-      @brownout = Brownout { ..coming, writes: coming.writes - 1 }
-    } else {
-      @bytes[address] = coming.torn
-      @brownout = none
+    if @brownouts.first_where(coming => coming.writes == 0) is some(due) {
+      @bytes[address] = due.torn
       @interrupted = byte
     }
+
+    @brownouts.retain(coming => coming.writes > 0)
+    for edit coming in @brownouts { coming.writes -= 1 }
   }
 }

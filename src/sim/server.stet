@@ -12,14 +12,20 @@ pub type Hang =
 // A defect strikes halfway through its stage, on every boot.
 pub type Defect = sticks(Stage) | restarts(Stage)
 
+fn Defect.stage(self) -> Stage {
+  match self {
+    :sticks(stage) | :restarts(stage) => stage
+  }
+}
+
 pub type Fault =
   | hang(Hang)
-  | overload(Seconds)      // too busy to send a heartbeat
-  | trip                   // the power supply switches off
-  | stall(Stage)           // it hangs the next time that it's halfway through this stage
-  | slow(Stage, Seconds)   // until it has got through this stage once
-  | usual(Stage, Seconds)  // from now on
-  | defect(Image, Defect?)
+  | overload(Seconds)       // too busy to send a heartbeat
+  | trip                    // the power supply switches off
+  | stall(Stage)            // it hangs the next time that it's halfway through this stage
+  | slow(Stage, Seconds)    // until it has got through this stage once
+  | usual(Stage, Seconds)   // from now on
+  | defect(Image, Defect?)  // none repairs the image
 
 pub type Owner = reboot | shutdown | tap_button | hold_button
 
@@ -40,6 +46,7 @@ pub type Server {
   is_on: Bool = true,
   stage: Stage = :running,
   elapsed: Int = 1 << 40,  // seconds of work in this stage
+  is_past_halfway: Bool = true,
   phase: Phase = 0,
   press: Press? = none,
   code: u8 = Stage.running.first_code,
@@ -50,11 +57,12 @@ pub type Server {
   hang: Hang? = none,
   is_wedged: Bool = false,
   overload_left: Seconds = 0,
-  stall: Stage? = none,
+  always_checks_disks: Bool = false,
   // These are by stage. Running never ends, so its length only says when a defect strikes.
   usual: [Seconds; 8] = [20, 4, 12, 300, 25, 120, 15, 15],
   slow: [Seconds?; 8] = [none; 8],
-  defects: [Defect?; 2] = [none; 2],
+  stalls: [Bool; 8] = [false; 8],
+  defects: [[Defect?; 8]; 2] = [[none; 8]; 2],  // by image, and then by stage
 }
 
 pub fn Server.new() -> Server { Server {} }
@@ -122,7 +130,10 @@ pub fn Server.advance(edit self) {
   if @hang is not none { return }
   if @overload_left > 0 { @overload_left -= 1 }
   length = @slow[Int(@stage)] else @usual[Int(@stage)]
-  if @elapsed == length / 2 and @goes_wrong() { return }
+
+  // If a stage's length changes, it may jump past its halfway point, or come to it again.
+  was_past_halfway = replace(edit @is_past_halfway, @elapsed >= length / 2)
+  if @is_past_halfway and not was_past_halfway and @goes_wrong() { return }
   @elapsed += 1
   if @stage is :running { return }
   if @elapsed >= length { return @finish_stage() }
@@ -135,13 +146,11 @@ pub fn Server.advance(edit self) {
 fn first_code(stage: Stage) -> Int { max(stage.first_code, signals.no_code + 1) }
 
 fn Server.goes_wrong(edit self) -> Bool {
-  defect = @defects[Int(@image)]
-  if @stall == @stage {
-    @stall = none
+  defect = @defects[Int(@image)][Int(@stage)]
+  is_stalled = replace(edit @stalls[Int(@stage)], false)
+  if is_stalled or @is_wedged or defect is some(:sticks(_)) {
     @hang = :kernel
-  } else if @is_wedged or defect == :sticks(@stage) {
-    @hang = :kernel
-  } else if defect == :restarts(@stage) {
+  } else if defect is some(:restarts(_)) {
     @boot()
   } else {
     return false
@@ -165,14 +174,17 @@ fn Server.finish_stage(edit self) {
 
 // A boot only checks the disks if a fault has been set for that stage.
 fn Server.needs_disk_check(self) -> Bool {
-  @slow[Int(Stage.disk_check)] is not none
-    or @stall == :disk_check
-    or @defects[Int(@image)] is some(:sticks(:disk_check) | :restarts(:disk_check))
+  check = Int(Stage.disk_check)
+  @always_checks_disks
+    or @slow[check] is not none
+    or @stalls[check]
+    or @defects[Int(@image)][check] is not none
 }
 
 fn Server.enter(edit self, stage: Stage) {
   @stage = stage
   @elapsed = 0
+  @is_past_halfway = false
   @code = u8(first_code(stage))
   @hang = none
   @overload_left = 0
@@ -242,17 +254,28 @@ pub fn Server.suffer(edit self, fault: Fault) -> Bool {
     }
     :overload(seconds) => {
       if @status() is not (:running | :overloaded) { return false }
-      @overload_left = seconds
+      @overload_left = max(@overload_left, seconds)
     }
     :trip => {
       if not @is_on { return false }
       @switch_off()
     }
-    :stall(stage) => @stall = stage
+    :stall(stage) => @stalls[Int(stage)] = true
     :slow(stage, seconds) => @slow[Int(stage)] = seconds
-    :usual(stage, seconds) => @usual[Int(stage)] = seconds
-    :defect(image, defect) => @defects[Int(image)] = defect
+    :usual(stage, seconds) => {
+      @usual[Int(stage)] = seconds
+      if stage is :disk_check { @always_checks_disks = true }
+    }
+    :defect(image, some(defect)) => @set_defect(image, defect.stage(), defect)
+    :defect(image, none) => for stage in Stage.all { @set_defect(image, stage, none) }
   }
 
   true
+}
+
+// The images share their firmware.
+fn Server.set_defect(edit self, image: Image, stage: Stage, defect: Defect?) {
+  for each in Image.all {
+    if each == image or stage is :firmware { @defects[Int(each)][Int(stage)] = defect }
+  }
 }
