@@ -79,7 +79,12 @@ fn Audit.pass(edit self, seconds: Int) {
     }
 
     if outcome is :recorded(entry) {
-      if entry.event is :memory_lost { @has_come_back = false }
+      // With its memory gone, the board has no sign of a shutdown that ended in a restart.
+      if entry.event is :memory_lost {
+        @has_come_back = false
+        if reading.code != 0 and not reading.is_deliberate() { @typed_shutdown = false }
+      }
+
       @check_timings(entry)
     }
 
@@ -118,7 +123,10 @@ fn Audit.follow_shutdown(edit self, status: Status, previous: Reading, reading: 
   }
 
   if previous.stage() is :halting and status is :booting and previous.is_on() {
-    @has_come_back = @has_come_back or @watched_for > 1
+    // A board that lost power as it saved the crash may still remember it.
+    contents = with Eeprom = copy @bench.chip { storage.load() }
+    is_saved = contents is :saved(state) and state.stance is :came_back
+    @has_come_back = @has_come_back or @watched_for > 1 or is_saved
   }
 
   // A board that missed the crash can't tell it from the owner starting the server.
@@ -205,6 +213,7 @@ fn Audit.check_timings(edit self, entry: Entry) {
 fn Audit.check_revival(edit self) {
   @apply(:defect(:both, none))
   @pass(2 * 86_400)
+  if @bench.server.status() is :checking_disks { @pass(86_400) }  // One can take 20 hours.
   status = @bench.server.status()
   expect status is :running
     or @typed_shutdown
