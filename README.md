@@ -59,10 +59,10 @@ An IMAGE is `main`, `spare` or `both`. A STAGE is `firmware`, `loader`, `kernel`
 **Each second of the firmware,** for any readings:
 
 - The board presses nothing in a second when a disk check shows progress, nor until the check has been still for an hour.
-- It presses nothing while there's a sign of a deliberate shutdown, nor afterward while the server stays off. If it sees the server restart on the way down, it presses nothing until that server has been healthy, or off and on again. It saves all that at once. It never switches on a server whose signs an outage has wiped.
+- It presses nothing while there's a sign of a deliberate shutdown, nor afterward while the server stays off. If it sees the server go straight from halting to booting, it presses nothing until that server has been healthy, or off and on again. It saves all that at once. It never switches on a server whose signs an outage has wiped.
 - Any other server that's off is switched on 30 seconds after the last sign that it was on, if the limit allows. A server is never asked to shut down or cut unless the limit allows a power-on too.
 - A server that's on gets the whole wait in the table above, unless it's starting a fourth boot without having been healthy. When the wait is over, the board presses something unless the limit is reached or it's leaving the server to its owner. It presses nothing on a running server's heartbeat.
-- Until the server is healthy or its owner shuts it down, asking and a plain reset are each tried once at most, and nothing rougher comes before that reset. The image only changes as a remedy, or at such a shutdown.
+- Until the server is healthy or its owner shuts it down, it chooses asking and a plain reset once each at most, and nothing rougher before that reset. The image only changes as a remedy, or at such a shutdown.
 - The timings only change on a heartbeat after five minutes of steady running, with the main image selected, and only toward those of the boot being timed. That boot is forgotten if the server loses power, shuts down, restarts or falls back a stage, or the board presses anything.
 - The board presses at most one thing, and only after it has saved that decision as the newest entry in its history. It carries out each decision that it has saved, and only stops deciding if a save fails. Its clock is saved every 10 minutes.
 - The firmware never panics or uses the heap. No other code uses the wires or writes to the EEPROM.
@@ -79,15 +79,17 @@ An IMAGE is `main`, `spare` or `both`. A STAGE is `firmware`, `loader`, `kernel`
 
 - The proof of the limit supposes that the board ticks at most once a second. It also supposes that after the first press, a restart finds either damage or a memory that's no older than the latest press. That follows from the rules on saving, but by an argument in src/limit.stet and not by a proof.
 - A copy that's half written, or damaged in several bytes, could pass its CRC-32 by a chance of about one in four billion. The proofs also take it that the chip keeps a byte that has read back, and that a write harms no other byte.
-- The board only knows its readings, and the proofs know no more. A restart that leaves the code as it was can't be seen. A chip whose first copy is spoiled and whose second is all erased looks new.
+- If the board loses power as it saves a decision, the press may count as made though it wasn't. So it can cut the power without having pressed reset, or use up a power-on.
+- A damaged byte is mended by the next save, within 10 minutes. If it's in the second copy and the board loses power during that save, the memory is lost.
+- The board only knows its readings, and the proofs know no more. If it has no power when a server restarts on the way down, or loses its memory afterward, it takes it that the owner started the server. A restart that leaves the code as it was can't be seen, so its time is learned with the boot that follows. A chip whose first copy is spoiled and whose second is all erased looks new.
 - The waits are counted by the board, from the last progress, press or restart of its own.
 
 ## What's only tested
 
 - A loss of power at any byte of a save, and again at any byte of the next start, leaves the old memory or the new one.
 - The remedies do revive the server, and come in the rest of their order. A good boot is learned.
-- The rules hold against what the simulated server really did, by real time, in 400 random runs that mix every kind of event. They check the wait before each press and the learned timings, and half of them that the server comes back.
-- The simulator, the scenario reader, the command line, and which waits the account records and how it words them.
+- The rules hold against what the simulated server really did, by real time, in 600 random runs that mix every kind of event. They check the wait before each press, the learned timings and the account's times for boots and hangs, and 400 of them that the server comes back.
+- The simulator, whose boots are compared with a model of the table of events, the scenario reader, the command line, and which waits the account records and how it words them.
 
 Nothing in the firmware is left to a check at run time. The simulated server holds still while the board reads, saves and presses. On real hardware it could change in between.
 
