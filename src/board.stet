@@ -50,19 +50,17 @@ pub fn start() -> (Board, Entry?) {
   claim every storage.load() returned contents { carries_on(result.0.memory, contents) }
 
   // It mends a spoiled copy before it saves anything new, which would put the good one at risk.
+  claim before storage.mend(state) { last storage.load returned :saved(found) and state == found }
   claim before storage.save(state) {
-    last storage.load returned contents and match contents {
-      :saved(found) => {
-        state == found or (storage.save(found) returned true and carries_on(state, contents))
-      }
-      :blank | :damaged => carries_on(state, contents)
-    }
+    last storage.load returned contents
+      and carries_on(state, contents)
+      and (contents is not :saved(_) or storage.mend returned true)
   }
 
-  claim never uses storage.Eeprom except [storage.load, storage.save]
+  claim never uses storage.Eeprom except [storage.load, storage.mend, storage.save]
 
   // It goes to work, with the image that it had chosen, unless a save failed.
-  claim result.0.has_stood_down == storage.save returned false
+  claim result.0.has_stood_down == (storage.mend returned false or storage.save returned false)
   claim if not result.0.has_stood_down { is_saved(result.0) and Wires.select called }
   claim before Wires.select(image) {
     last storage.save(state) returned true and image == state.image
@@ -77,7 +75,7 @@ pub fn start() -> (Board, Entry?) {
       event = :memory_lost
     }
     :saved(found) => {
-      is_mended = storage.save(found)
+      is_mended = storage.mend(found)
       state = found
       event = :restarted
     }

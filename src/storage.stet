@@ -48,8 +48,38 @@ fn contents_of(first: Block, second: Block) -> Contents {
   if second.all(byte => byte == erased) { :blank } else { :damaged }
 }
 
-// Returns whether both copies read back correctly. After a `load`, save what it returned before
-// saving anything new: that mends a spoiled copy without putting the good one at risk.
+// Makes both copies the same as the one that holds `state`, which `load` has just returned, and
+// returns whether they read back. It copies the bytes, since saving a memory that's in an older
+// layout would rewrite the good copy while the other was still spoiled.
+pub fn mend(state: Memory) -> Bool {
+  claim before Eeprom.write(address, byte) {
+    any read_block(offset) returned good {
+      open(good) == state and byte == good[address % 256] and (address < 256) != (offset == 0)
+    }
+  }
+
+  claim if result {
+    any read_block(_) returned good {
+      open(good) == state and has_read_back(0, good) and has_read_back(256, good)
+    }
+  }
+
+  // It only fails if the chip doesn't take a byte, or has lost the memory since it was loaded.
+  claim if not result {
+    write_block returned false
+      or (read_block(0) called
+        and read_block(256) called
+        and every read_block(_) returned block { open(block) != state })
+  }
+
+  first = read_block(0)
+  if open(first) == state { return write_block(copy_size, first) }
+  second = read_block(copy_size)
+  open(second) == state and write_block(0, second)
+}
+
+// Returns whether both copies read back correctly. After a `load`, call `mend` first, or a loss of
+// power could spoil the only good copy.
 pub fn save(state: Memory) -> Bool {
   // The second copy isn't touched until all of the first has read back.
   claim before Eeprom.write(address, byte) {
@@ -150,6 +180,11 @@ fn write_block(offset: Offset, block: Block) -> Bool {
   }
 
   claim if result { has_read_back(offset, block) }
+  claim if not result {
+    last Eeprom.read(address) returned byte
+      and byte != block[address % 256]
+      and Eeprom.write(address) called
+  }
 
   for i, byte in block {
     if Eeprom.read(offset + i) == byte { continue }

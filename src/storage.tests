@@ -85,6 +85,18 @@ test "no flipped bit loses anything, and one in each copy is noticed" {
   }
 }
 
+test "mending copies the good copy over the other, and never writes to the good one" {
+  whole = chip_holding(later)
+  spoiled = each(0, copy_size)
+  var eeprom = copy whole
+  eeprom.bytes[spoiled..spoiled + 10].fill(0xAA)
+
+  // The power would fail at any write beyond those ten.
+  eeprom.brownouts.push(Brownout { writes: 10, torn: 0 })
+  expect with Eeprom = edit eeprom { not mend(earlier) and mend(later) }
+  expect eeprom.bytes == whole.bytes
+}
+
 test "a worn-out chip fails the save, and keeps what it had" {
   var eeprom = Chip { ..chip_holding(earlier), is_worn_out: true }
   expect not try_save(edit eeprom, later)
