@@ -37,5 +37,5 @@ test "a report has the history, the timings and what's left of the limit" {
 }
 
 test "any memory makes a report, which says when entries have been overwritten" (state: Memory) {
-  expect report(state).contains("Only the latest 26") == state.history.is_full
+  expect report(state).contains("Only the latest 16") == state.history.is_full
 }

@@ -3,7 +3,7 @@ must not panic
 
 import ./watch { Symptom }
 
-pub const capacity = 26
+pub const capacity = 16
 pub const entry_size = 8
 
 // Events and symptoms are saved by their positions, so add new ones at the end.
@@ -78,9 +78,9 @@ pub fn History.get(self, position: Slot) -> Entry {
   @slots[if @is_full { (@next + position) % capacity } else { position }]
 }
 
-// Whether this is `earlier` with one more entry, less the oldest if there were 26 already.
+// Whether this is `earlier` with one more entry, less the oldest if there were 16 already.
 pub spec fn History.follows(self, earlier: History, entry: Entry) -> Bool {
-  dropped = if earlier.size() == 26 { 1 } else { 0 }
+  dropped = if earlier.size() == 16 { 1 } else { 0 }
   @size() == earlier.size() + 1 - dropped
     and @get(@size() - 1) == entry
     and every i in 0..@size() - 1 { @get(i) == earlier.get(i + dropped) }

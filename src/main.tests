@@ -2,6 +2,7 @@
 import server/scenarios {
   CommandResult, check_all_or_nothing, check_concurrent, read_file, run_command, write_file,
 }
+import ./old_files
 
 fn with_tool(scene: fn()) {
   files = [("freeze", "1m hang kernel\n20m end\n"), ("trip", "1m trip\n10m end\n")]
@@ -69,6 +70,30 @@ test "history says when the memory is blank or damaged" with scenarios {
     write_file("chip", List.filled(512, u8(0)))
     expect run_command("history chip")
       == refusal(1, "both copies of the board's memory are damaged")
+  })
+}
+
+test "an older file opens with its latest 16 entries, and the rest as it was" with scenarios {
+  with_tool(() => {
+    write_file("chip", old_files.in_trouble())
+    lines = run_command("history chip").stdout.lines().map(line => "{line}")
+    expect lines[1] == "  (Only the latest 16 entries are kept.)"
+    expect lines[2].starts_with(" 0d 05:21:49  No progress in the start of services (code 0xd7)")
+    expect lines[17..].join("\n") == """
+       1d 05:44:39  Switched the server back on.
+
+      A usual boot:
+        firmware  19s
+        loader    4s
+        kernel    12s
+        services  25s
+
+      At 1d 05:50:00, the spare image was selected. Of 3 a day, 0 power cuts and 0 power-ons were left.
+      """
+    expect run_command("run trip -e chip").stdout.contains("Power-ons: 0.")
+
+    write_file("chip", old_files.shut_down())
+    expect run_command("run - -e chip", input: "0s trip").stdout.contains("The server is off.")
   })
 }
 

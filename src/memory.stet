@@ -2,7 +2,7 @@
 // endian.
 //
 //   offset  size
-//        0     1  the layout's version, which is 1
+//        0     1  the layout's version, which is 2
 //        1     1  bits 0 to 4: the remedies tried. Bit 5: the spare image is selected
 //        2     1  the stance
 //        3     1  bits 0 to 6: the history's next slot. Bit 7: it's full
@@ -11,7 +11,10 @@
 //       20    12  the allowance of power-ons
 //       32     8  the learned timings
 //       40     4  unused
-//       44   208  the history's slots
+//       44   128  the history's slots
+//      172    80  unused
+//
+// Version 1 is still read. It differs only in its history, whose 26 slots fill the rest.
 must not panic
 
 import ./allowance { Allowance, Time }
@@ -22,7 +25,9 @@ import ./timings { Lap, Timings }
 pub const record_size = 252
 pub type Record = [u8; record_size]
 
-const version = 1
+const version = 2
+const old_version = 1
+const old_capacity = 26
 const slots_offset = 44
 
 // What the board has tried since the server was last healthy.
@@ -88,12 +93,16 @@ pub fn Memory.encode(self) -> Record {
 
 // Returns none if any field is out of its range.
 pub fn Memory.decode(record: Record) -> Memory? {
-  claim if result is some(decoded) { is_laid_out(record, decoded) }
-  claim every saved: Memory {
-    if is_laid_out(record, saved) { result == saved }
+  claim if result is some(decoded) {
+    is_laid_out(record, decoded) or was_laid_out(record, decoded)
   }
 
-  if record[0] != version { return none }
+  claim every saved: Memory {
+    if is_laid_out(record, saved) or was_laid_out(record, saved) { result == saved }
+  }
+
+  if record[0] != version and record[0] != old_version { return none }
+  is_old = record[0] == old_version
   flags = record[1]
   var memory = Memory {
     clock: try Time.of(record.load_le32(4)),
@@ -108,19 +117,39 @@ pub fn Memory.decode(record: Record) -> Memory? {
     },
     image: if has_bit(flags, 5) { :spare } else { :main },
     stance: try Stance.all.get(record[2]),
-    history: History { next: try Slot.of(record[3] & 0x7F), is_full: has_bit(record[3], 7) },
+    history: try if is_old { old_history_in(record) } else { history_in(record) },
   }
 
   for i in 0..4 {
     memory.timings.laps[i] = try Lap.of(record.load_le16(32 + 2 * i))
   }
 
-  for slot in 0..history.capacity {
-    word = record.load_le64(slots_offset + slot * history.entry_size)
-    memory.history.slots[slot] = try Entry.unpack(word)
+  memory
+}
+
+fn history_in(record: Record) -> History? {
+  var ring = History { next: try Slot.of(record[3] & 0x7F), is_full: has_bit(record[3], 7) }
+  for slot in 0..history.capacity { ring.slots[slot] = try entry_at(record, slot) }
+  ring
+}
+
+// Keeps as many of the latest entries as now fit.
+fn old_history_in(record: Record) -> History? {
+  next = Int(record[3] & 0x7F)
+  if next >= old_capacity { return none }
+  kept = min(if has_bit(record[3], 7) { old_capacity } else { next }, history.capacity)
+  var ring = History { next: kept % history.capacity, is_full: kept == history.capacity }
+  for slot in 0..kept {
+    ring.slots[slot] = try entry_at(record, (next - kept + slot + old_capacity) % old_capacity)
   }
 
-  memory
+  ring
+}
+
+fn entry_at(record: Record, slot: Int) -> Entry? {
+  require 0 <= slot < old_capacity
+
+  Entry.unpack(record.load_le64(slots_offset + slot * history.entry_size))
 }
 
 // Every memory reads back just as it was saved.
@@ -128,24 +157,46 @@ pub proof fn reads_back(memory: Memory) { claim Memory.decode(memory.encode()) =
 
 // Whether these bytes stand for this memory, by the layout above.
 spec fn is_laid_out(record: Record, memory: Memory) -> Bool {
+  record[0] == 2 and has_settings(record, memory) and has_history(record, memory.history)
+}
+
+// The same for version 1, of which only the latest 16 entries are kept.
+spec fn was_laid_out(record: Record, memory: Memory) -> Bool {
+  record[0] == 1 and has_settings(record, memory) and has_old_history(record, memory.history)
+}
+
+// The part that both versions share.
+spec fn has_settings(record: Record, memory: Memory) -> Bool {
   flags = record[1]
-  record[0] == 1
-    and has_bit(flags, 0) == memory.tried.asking
+  has_bit(flags, 0) == memory.tried.asking
     and has_bit(flags, 1) == memory.tried.reset
     and has_bit(flags, 2) == memory.tried.cut
     and has_bit(flags, 3) == memory.tried.other_image
     and has_bit(flags, 4) == memory.tried.power_on
     and has_bit(flags, 5) == (memory.image is :spare)
     and record[2] == Int(memory.stance)
-    and record[3] & 0x7F == memory.history.next
-    and has_bit(record[3], 7) == memory.history.is_full
     and record.load_le32(4) == memory.clock
     and allowance_at(record, 8) == memory.cuts
     and allowance_at(record, 20) == memory.starts
-    and (every i in 0..4 { record.load_le16(32 + 2 * i) == memory.timings.laps[i] })
-    and every slot in 0..26 {
-      Entry.unpack(record.load_le64(44 + 8 * slot)) == memory.history.slots[slot]
+    and every i in 0..4 { record.load_le16(32 + 2 * i) == memory.timings.laps[i] }
+}
+
+spec fn has_history(record: Record, ring: History) -> Bool {
+  record[3] & 0x7F == ring.next and has_bit(record[3], 7) == ring.is_full and every slot in 0..16 {
+    Entry.unpack(record.load_le64(44 + 8 * slot)) == ring.slots[slot]
+  }
+}
+
+spec fn has_old_history(record: Record, ring: History) -> Bool {
+  next = Int(record[3] & 0x7F)
+  size = if has_bit(record[3], 7) or next >= 16 { 16 } else { next }
+  next < 26 and ring.next == size % 16 and ring.is_full == (size == 16) and every i in 0..16 {
+    if i < size {
+      Entry.unpack(record.load_le64(44 + 8 * ((next + 26 - size + i) % 26))) == ring.slots[i]
+    } else {
+      ring.slots[i] == Entry { at: 0, event: :first_start }
     }
+  }
 }
 
 fn store_allowance(edit record: Record, at: Int, stored: Allowance) {

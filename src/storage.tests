@@ -1,6 +1,7 @@
 import ./allowance { Allowance }
 import ./board
 import ./history { Entry }
+import ./old_files
 import ./signals { Wires }
 import ./sim/chip { Brownout, Chip }
 import ./sim/server { Server }
@@ -42,7 +43,8 @@ test "what's saved is loaded" (first: Memory, second: Memory) {
 test "a new chip is blank until its first copy is whole, and never damaged" {
   for writes in 0..eeprom_size {
     var eeprom = Chip {}
-    _ = try_save(edit eeprom, earlier, Brownout { writes, torn: 0x5A })
+    torn = seal(earlier)[writes % copy_size] ^ 0x5A
+    _ = try_save(edit eeprom, earlier, Brownout { writes, torn })
     expect contents(eeprom) == if writes < copy_size { :blank } else { :saved(earlier) }
   }
 }
@@ -69,6 +71,31 @@ test "losing power at any byte of a save, and of the next start, leaves the old 
   }
 
   expect finished > 0  // The loops reach past the last byte of both saves.
+}
+
+test "losing power as an older file is carried on loses nothing, even if it has a spoiled copy" {
+  var original = Chip {}
+  original.bytes.copy_from(each(old_files.in_trouble(), old_files.shut_down()))
+  :saved(found) = contents(original) else panic("the file didn't open")
+  spoiled: Int? = each(none, 9, 9 + copy_size)
+  if spoiled is some(address) { original.bytes[address] ^= 0xFF }
+
+  var finished = 0
+  for writes in 0..eeprom_size {
+    var eeprom = original
+    for brownout in [writes, writes % 7] {
+      eeprom.brownouts = [Brownout { writes: brownout, torn: 0x5A }]
+      _ = with Eeprom = edit eeprom, Wires = Server.new() { board.start() }
+      if eeprom.interrupted.take() is none and brownout == writes { finished += 1 }
+      :saved(last) = contents(eeprom) else panic("the memory was lost")
+      expect last == Memory { ..found, history: last.history }
+      kept = List.filled_by(last.history.size(), i => last.history.get(i))
+      expect kept.last_where(entry => entry.event is not :restarted)
+        == found.history.get(found.history.size() - 1)
+    }
+  }
+
+  expect finished > 0  // The loop reaches past the last byte of the start.
 }
 
 test "no flipped bit loses anything, and one in each copy is noticed" {
