@@ -12,13 +12,21 @@
 //       32     8  the learned timings
 //       40     4  unused
 //       44   128  the history's slots
-//      172    80  unused
+//      172     2  the count of incidents
+//      174     4  the time that the finished ones took
+//      178    72  the slots of four incidents, which each have:
+//                   8  the first entry
+//                   4  the length
+//                   5  the counts of requests, resets, cuts, power-ons and changes of image
+//                   1  the ending
+//      250     2  unused
 //
-// Version 1 is still read. It differs only in its history, whose 26 slots fill the rest.
+// Version 1 is still read. It has no incidents, and its history's 26 slots fill their place.
 must not panic
 
 import ./allowance { Allowance, Time }
 import ./history { Entry, History, Slot }
+import ./incidents { Counts, Ending, Incident, Incidents }
 import ./signals { Image }
 import ./timings { Lap, Timings }
 
@@ -29,6 +37,8 @@ const version = 2
 const old_version = 1
 const old_capacity = 26
 const slots_offset = 44
+const incidents_offset = 178
+const incident_size = 18
 
 // What the board has tried since the server was last healthy.
 pub data Tried {
@@ -61,7 +71,8 @@ pub data Memory {
   image: Image = :main,
   stance: Stance = :watching,
   history: History = History {},
-}
+  incidents: Incidents = Incidents {},
+} where incidents.fit_before(clock)
 
 pub fn Memory.encode(self) -> Record {
   claim is_laid_out(result, self)
@@ -73,6 +84,12 @@ pub fn Memory.encode(self) -> Record {
     }
 
     record.store_le64(slots_offset + slot * history.entry_size, @history.slots[slot].pack())
+  }
+
+  record.store_le16(172, @incidents.count)
+  record.store_le32(174, @incidents.finished_time)
+  for slot, incident in @incidents.slots {
+    store_incident(edit record, incidents_offset + slot * incident_size, incident)
   }
 
   record[0] = version
@@ -103,9 +120,13 @@ pub fn Memory.decode(record: Record) -> Memory? {
 
   if record[0] != version and record[0] != old_version { return none }
   is_old = record[0] == old_version
+  clock = try Time.of(record.load_le32(4))
+  kept = if is_old { Incidents {} } else { try incidents_in(record) }
+  if not kept.fit_before(clock) { return none }
+
   flags = record[1]
   var memory = Memory {
-    clock: try Time.of(record.load_le32(4)),
+    clock,
     cuts: allowance_at(record, 8),
     starts: allowance_at(record, 20),
     tried: Tried {
@@ -118,6 +139,7 @@ pub fn Memory.decode(record: Record) -> Memory? {
     image: if has_bit(flags, 5) { :spare } else { :main },
     stance: try Stance.all.get(record[2]),
     history: try if is_old { old_history_in(record) } else { history_in(record) },
+    incidents: kept,
   }
 
   for i in 0..4 {
@@ -152,17 +174,32 @@ fn entry_at(record: Record, slot: Int) -> Entry? {
   Entry.unpack(record.load_le64(slots_offset + slot * history.entry_size))
 }
 
+fn incidents_in(record: Record) -> Incidents? {
+  var kept = Incidents { count: record.load_le16(172), finished_time: record.load_le32(174) }
+  for slot in 0..incidents.capacity {
+    kept.slots[slot] = try incident_at(record, incidents_offset + slot * incident_size)
+  }
+
+  kept
+}
+
 // Every memory reads back just as it was saved.
 pub proof fn reads_back(memory: Memory) { claim Memory.decode(memory.encode()) == memory }
 
 // Whether these bytes stand for this memory, by the layout above.
 spec fn is_laid_out(record: Record, memory: Memory) -> Bool {
-  record[0] == 2 and has_settings(record, memory) and has_history(record, memory.history)
+  record[0] == 2
+    and has_settings(record, memory)
+    and has_history(record, memory.history)
+    and has_incidents(record, memory.incidents)
 }
 
 // The same for version 1, of which only the latest 16 entries are kept.
 spec fn was_laid_out(record: Record, memory: Memory) -> Bool {
-  record[0] == 1 and has_settings(record, memory) and has_old_history(record, memory.history)
+  record[0] == 1
+    and has_settings(record, memory)
+    and has_old_history(record, memory.history)
+    and memory.incidents == Incidents {}
 }
 
 // The part that both versions share.
@@ -196,6 +233,42 @@ spec fn has_old_history(record: Record, ring: History) -> Bool {
     } else {
       ring.slots[i] == Entry { at: 0, event: :first_start }
     }
+  }
+}
+
+spec fn has_incidents(record: Record, kept: Incidents) -> Bool {
+  record.load_le16(172) == kept.count
+    and record.load_le32(174) == kept.finished_time
+    and every slot in 0..4 { incident_at(record, 178 + 18 * slot) == kept.slots[slot] }
+}
+
+fn store_incident(edit record: Record, at: Int, stored: Incident) {
+  require 0 <= at <= record_size - incident_size
+
+  record.store_le64(at, stored.cause.pack())
+  record.store_le32(at + 8, stored.length)
+  record[at + 12] = stored.counts.requests
+  record[at + 13] = stored.counts.resets
+  record[at + 14] = stored.counts.cuts
+  record[at + 15] = stored.counts.starts
+  record[at + 16] = stored.counts.image_changes
+  record[at + 17] = u8(Int(stored.ending))
+}
+
+fn incident_at(record: Record, at: Int) -> Incident? {
+  require 0 <= at <= record_size - incident_size
+
+  Incident {
+    cause: try Entry.unpack(record.load_le64(at)),
+    length: record.load_le32(at + 8),
+    counts: Counts {
+      requests: record[at + 12],
+      resets: record[at + 13],
+      cuts: record[at + 14],
+      starts: record[at + 15],
+      image_changes: record[at + 16],
+    },
+    ending: try Ending.all.get(record[at + 17]),
   }
 }
 
