@@ -201,6 +201,13 @@ fn Board.decide(edit self, reading: Reading) -> Entry? {
     @memory.history == old @memory.history
   }
 
+  // The incidents take in each entry and nothing else, so both are in the same save.
+  claim if result is some(entry) {
+    @memory.incidents.follows(old @memory.incidents, entry, @memory.image)
+  } else {
+    @memory.incidents == old @memory.incidents
+  }
+
   // A shutdown and new timings each make an entry, so they're saved at once.
   claim if result is none {
     @memory.timings == old @memory.timings
@@ -306,6 +313,13 @@ fn Board.decide(edit self, reading: Reading) -> Entry? {
     @memory.tried == old @memory.tried
   }
 
+  // An incident ends with five minutes of health or a new shutdown, and with nothing else.
+  claim if (old @memory.incidents).open() is not none {
+    is_shut_down = @memory.stance is :left_off and old @memory.stance is not :left_off
+    (@memory.incidents.open() is none) == (is_healthy or is_shut_down)
+      and (result?.event is some(:recovered)) == is_healthy
+  }
+
   // Asking and resetting are each tried once, and nothing rougher comes before a reset.
   claim match result?.event {
     some(:asked) => reading.stage() is :running and not old @memory.tried.asking
@@ -363,6 +377,7 @@ fn Board.decide(edit self, reading: Reading) -> Entry? {
   @watch.observe(reading)
   entry = try @respond(previous, reading)
   @memory.history.add(entry)
+  @memory.incidents.record(entry, @memory.image)
   entry
 }
 
@@ -437,7 +452,8 @@ fn Board.take_stance(edit self, stance: Stance, entry: Entry) -> Entry? {
 }
 
 fn Board.close_case(edit self, reading: Reading) -> Entry? {
-  had_trouble = @memory.tried.anything() or @memory.stance is :at_limit
+  had_trouble =
+    @memory.tried.anything() or @memory.stance is :at_limit or @memory.incidents.open() is not none
   @memory.tried = Tried {}
   @memory.stance = :watching
   @excused.fill(false)

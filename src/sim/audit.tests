@@ -1,5 +1,6 @@
 import random
-import /src/history { Entry }
+import /src/history { Entry, History }
+import /src/incident_model { Logged }
 import /src/memory { Memory }
 import /src/signals { Reading, Stage, Wires }
 import /src/storage { Eeprom }
@@ -34,6 +35,9 @@ type Audit {
   is_second_attempt: Bool = false,
   // The seconds that the latest boot really spent in each stage.
   boot_seconds: [Int; 8] = [0; 8],
+  // Every entry that has been saved since the memory was new, and the history when it was read.
+  log: List<Logged> = [],
+  history: History = History {},
 }
 
 fn Audit.saved(self) -> Memory {
@@ -72,6 +76,7 @@ fn Audit.pass(edit self, seconds: Int) {
     @watched_for = if was_awake and outcome is not :lost_power { @watched_for + 1 } else { 0 }
     @follow_shutdown(status, previous, reading)
 
+    if outcome is not :nothing { @check_incidents() }
     if outcome is :recorded(entry) { @check_account(entry) }
     if @bench.presses != earlier {
       @check_wait(status, reading.stage())
@@ -192,6 +197,20 @@ fn Audit.check_account(self, entry: Entry) {
   }
 }
 
+// This reads the chip, since a save that lost power may have got far enough to count.
+fn Audit.check_incidents(edit self) {
+  contents = with Eeprom = copy @bench.chip { storage.load() }
+  :saved(state) = contents else return
+  if state.history != @history {
+    entry = state.history.get(state.history.size() - 1)
+    if entry.event is :first_start | :memory_lost { @log.clear() }
+    @log.push(Logged { entry, image: state.image })
+    @history = state.history
+  }
+
+  incident_model.expect_agreement(state.incidents, @log, state.clock)
+}
+
 fn Audit.check_timings(edit self, entry: Entry) {
   learned = @saved().timings
 
@@ -221,6 +240,12 @@ fn Audit.check_revival(edit self) {
     or @has_come_back
     or (@bench.chip.is_worn_out and @bench.board?.has_stood_down == true)
     or (status is :off and @may_stay_off)
+
+  // Nothing stays open once the server is healthy, or has been shut down.
+  is_settled = @running_for > 305 or (status is :off and @previous.is_deliberate())
+  if is_settled and @watched_for > 305 and @bench.board?.has_stood_down == false {
+    expect @bench.board?.memory.incidents.open() is none
+  }
 }
 
 fn random_happening(edit rng: random.Rng) -> Happening {
@@ -291,7 +316,7 @@ fn Audit.change_speeds(edit self, edit rng: random.Rng) {
 
 test "the rules hold in random runs of fast, slow and troubled boots" {
   set_time_limit(120s)
-  var resets = 0
+  var resets = 0, crowded_runs = 0
   for seed in 0..200 {
     var rng = random.new(seed), audit = Audit {}
     audit.pass(10)
@@ -303,9 +328,10 @@ test "the rules hold in random runs of fast, slow and troubled boots" {
     }
 
     resets += audit.bench.presses.resets
+    if audit.log.count(line => line.entry.event is :recovered) > 4 { crowded_runs += 1 }
   }
 
-  expect resets >= 200
+  expect resets >= 200 and crowded_runs >= 5
 }
 
 test "the rules hold in random runs of shutdowns that go wrong" {
@@ -328,6 +354,27 @@ test "the rules hold in random runs of shutdowns that go wrong" {
   }
 
   expect crashes >= 200
+}
+
+test "the incidents are right if the board loses power at any write in five of them" {
+  set_time_limit(120s)
+  var struck = 0
+  for writes in 0..1000 {
+    var audit = Audit {}
+    audit.pass(1)
+    audit.apply(:brownout(writes))
+    audit.apply(:brownout(writes + 1 + writes % 30))
+    for hang in [Hang.kernel, :hardware, :services, :kernel, :kernel] {
+      audit.apply(:fault(:hang(hang)))
+      while audit.bench.server.status() is not :running { audit.pass(10) }
+      audit.pass(1000)  // Each brownout may make the five minutes of health begin again.
+    }
+
+    expect audit.saved().incidents.count == 5
+    if audit.bench.chip.brownouts.size < 2 { struck += 1 }
+  }
+
+  expect 700 < struck < 1000  // The loop reaches past the last write.
 }
 
 test "a server that restarts itself every half hour isn't taken for a loop" {

@@ -68,6 +68,25 @@ test "a server that its owner revives while the board is at its limit has recove
   ])
 }
 
+test "five minutes of health ends an incident, even if the board pressed nothing" {
+  lines = "1h trip; 1h outage 1m; 2h tap-button"
+  found_off: List<Event> = [:restarted, :found_off, :resumed]
+  expect_story(lines, found_off + [Event.recovered])
+  expect_story("{lines}; 2h3m board-restart", found_off + [Event.restarted, :recovered])
+  expect played("{lines}; 2h5m end").saved().incidents.open() is not none
+}
+
+test "a wait, a reboot or a shutdown is no incident, but a wait for the limit is" {
+  expect played("1h overload 10m; 2h reboot; 3h shutdown").saved().incidents.count == 0
+  found = played("1h trip; 2h trip; 3h trip; 4h trip; 5h end").saved().incidents
+  expect found.count == 4 and found.open()?.cause.event == :at_limit
+}
+
+test "a board that loses its memory forgets its incidents" {
+  lines = "1h trip; 2h hang kernel; 2h3m corrupt 9; 2h3m corrupt 265; 2h3m board-restart; 2h4m end"
+  expect played(lines).saved().incidents.count == 0
+}
+
 test "a broken or looping image gives way to the spare, until the owner shuts down" {
   lines = "1h {each("break", "loop")} main {each("loader", "services")}; 1h reboot"
   bench = played(lines)
