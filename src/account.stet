@@ -1,6 +1,7 @@
 // Puts the board's memory into plain words.
 import ./allowance { day, uses_per_day }
 import ./history { Entry }
+import ./incidents { Incident }
 import ./memory { Memory }
 import ./signals
 import ./timings
@@ -83,6 +84,50 @@ pub fn report(state: Memory) -> Text {
   text
 }
 
+pub fn incident_report(state: Memory) -> Text {
+  all = state.incidents
+  if all.count == 0 { return "No incidents.\n" }
+  count = count_up_to(u16.max_value(), all.count)
+  var text = "Incidents: {count}, lasting {duration(all.time_at(state.clock))} in all."
+  if all.count > all.size() { text.add(" Only {incidents.capacity} are kept.") }
+  text.add("\n")
+  for incident in all.slots[..all.size()] {
+    text.add("\n{timestamp(incident.cause.at)}  {describe(incident.cause)}\n")
+    text.add("{margin}{attempts(incident)}\n{margin}{outcome(incident, state.clock)}\n")
+  }
+
+  text
+}
+
+const margin = "              "
+
+fn attempts(incident: Incident) -> Text {
+  counts = incident.counts
+  [
+    ("Shutdown requests", counts.requests),
+    ("Resets", counts.resets),
+    ("Power cuts", counts.cuts),
+    ("Power-ons", counts.starts),
+    ("Image changes", counts.image_changes),
+  ]
+    .map(((label, count)) => "{label}: {count_up_to(u8.max_value(), count)}.")
+    .join(" ")
+}
+
+fn outcome(incident: Incident, now: Int) -> Text {
+  length = duration(incident.length_at(now))
+  match incident.ending {
+    :open => "Still open after {length}."
+    :healthy_on_main => "Healthy again after {length}, with the main image selected."
+    :healthy_on_spare => "Healthy again after {length}, with the spare image selected."
+    :shut_down => "Shut down on purpose after {length}."
+  }
+}
+
+fn count_up_to(limit: Int, count: Int) -> Text {
+  if count == limit { "at least {count}" } else { "{count}" }
+}
+
 pub fn timestamp(seconds: Int) -> Text {
   (hour, minute, second) = (seconds % day / 3600, seconds % 3600 / 60, seconds % 60)
   "{seconds / day}d {hour.zero_pad(2)}:{minute.zero_pad(2)}:{second.zero_pad(2)}".pad_start(12)
@@ -90,7 +135,8 @@ pub fn timestamp(seconds: Int) -> Text {
 
 fn duration(seconds: Int) -> Text {
   var text = ""
-  if seconds >= 3600 { text.add("{seconds / 3600}h") }
+  if seconds >= day { text.add("{seconds / day}d") }
+  if seconds % day >= 3600 { text.add("{seconds % day / 3600}h") }
   if seconds % 3600 >= 60 { text.add("{seconds % 3600 / 60}m") }
   if seconds % 60 > 0 or seconds == 0 { text.add("{seconds % 60}s") }
   text

@@ -4,6 +4,7 @@ import io
 import system
 import ./account
 import ./board
+import ./memory { Memory }
 import ./signals
 import ./sim/bench { Bench }
 import ./sim/chip { Chip }
@@ -18,6 +19,7 @@ claim never uses Eeprom.write except [board.start, board.Board.tick]
 type Command =
   | run(scenario: cli.FileOrDash, Run)  // play a scenario, and print what happens
   | history(eeprom: cli.File)           // print the account that a board has saved
+  | incidents(eeprom: cli.File)         // print each incident, from its cause to its end
 
 data Run {
   eeprom: cli.File?,  // keep the board's 512 bytes in this file, which is made if it's missing
@@ -77,10 +79,10 @@ fn read_chip(path: Path) -> Chip {
   eeprom
 }
 
-fn print_history(path: Path) {
-  contents = with Eeprom = read_chip(path) { storage.load() }
+fn print_report(eeprom: Chip, report: fn(Memory) -> Text) {
+  contents = with Eeprom = copy eeprom { storage.load() }
   text: Text = match contents {
-    :saved(state) => account.report(state)
+    :saved(state) => report(state)
     :blank => "The board hasn't saved anything yet.\n"
     :damaged => fail Refusal { message: "both copies of the board's memory are damaged" }
   }
@@ -93,7 +95,8 @@ fn main() -> u8 {
   {
     match command {
       :run(source, options) => run(source.path(), options.eeprom?.path())
-      :history(eeprom) => print_history(eeprom.path())
+      :history(eeprom) => print_report(read_chip(eeprom.path()), account.report)
+      :incidents(eeprom) => print_report(read_chip(eeprom.path()), account.incident_report)
     }
   } catch e {
     return match e {

@@ -1,6 +1,7 @@
 // These tests run the real main on a simulated machine.
 import server/scenarios {
-  CommandResult, check_all_or_nothing, check_concurrent, read_file, run_command, write_file,
+  CommandResult, check_all_or_nothing, check_concurrent, read_file, read_file_bytes, run_command,
+  write_file,
 }
 import ./old_files
 
@@ -93,7 +94,136 @@ test "an older file opens with its latest 16 entries, and the rest as it was" wi
     expect run_command("run trip -e chip").stdout.contains("Power-ons: 0.")
 
     write_file("chip", old_files.shut_down())
+    expect run_command("incidents chip").stdout == "No incidents.\n"
+    expect read_file_bytes("chip") == old_files.shut_down()
     expect run_command("run - -e chip", input: "0s trip").stdout.contains("The server is off.")
+  })
+}
+
+// Lines are separated by semicolons.
+fn run_on_chip(lines: Str) -> CommandResult {
+  run_command("run - --eeprom chip", input: lines.replace(";", "\n"))
+}
+
+fn play_three_incidents() {
+  lines = "1m reboot; 1h overload 10m; 2h hang kernel; 3h break main kernel; 3h reboot"
+  expect run_on_chip("{lines}; 5h break spare services; 5h reboot; 1d12h end").stdout
+    .ends_with("hung.\nShutdown requests: 1. Resets: 9. Power cuts: 6. Power-ons: 6.\n")
+}
+
+const three_incidents = """
+  Incidents: 3, lasting 1d7h24m32s in all.
+
+   0d 02:01:55  No heartbeat for 2m, and the power draw was flat. Asked the server to shut down.
+                Shutdown requests: 1. Resets: 1. Power cuts: 0. Power-ons: 0. Image changes: 0.
+                Healthy again after 8m, with the main image selected.
+
+   0d 03:01:51  No progress in the kernel (code 0x50) for 1m6s, and the power draw was flat. Pressed reset.
+                Shutdown requests: 0. Resets: 2. Power cuts: 1. Power-ons: 1. Image changes: 1.
+                Healthy again after 27m34s, with the spare image selected.
+
+   0d 05:11:02  No progress in the start of services (code 0xd7) for 10m, and the power draw was flat. Pressed reset.
+                Shutdown requests: 0. Resets: 6. Power cuts: 5. Power-ons: 5. Image changes: 5.
+                Still open after 1d6h48m58s.
+
+  """
+
+test "incidents are told in full after they've left the history, and the last runs on"
+    with scenarios {
+  with_tool(() => {
+    play_three_incidents()
+    saved = read_file_bytes("chip")
+    expect run_command("incidents chip") == CommandResult { stdout: three_incidents }
+    expect read_file_bytes("chip") == saved
+
+    expect run_on_chip("10m end").exit_code == 0
+    expect run_command("incidents chip").stdout
+      .ends_with("Healthy again after 1d6h54m3s, with the main image selected.\n")
+  })
+}
+
+test "four incidents are kept, and all are counted" with scenarios {
+  with_tool(() => {
+    lines = "1h trip; 2h hang kernel; 3h hang kernel; 4h trip; 4h10s outage 1m; 7h tap-button"
+    expect run_on_chip("{lines}; 8h hang hardware; 8h5m hold-button; 9h end").stdout == """
+       0d 00:00:00  board   Started with a blank memory.
+       0d 01:00:00  event   trip
+       0d 01:00:00  server  off
+       0d 01:00:30  board   The server was off, and nobody had shut it down. Switched it on.
+       0d 01:00:31  server  booting the main image
+       0d 01:01:31  server  running the main image
+       0d 01:06:30  board   The server is healthy again. The boot took 1m.
+       0d 02:00:00  event   hang kernel
+       0d 02:00:00  server  hung
+       0d 02:01:55  board   No heartbeat for 2m, and the power draw was flat. Asked the server to shut down.
+       0d 02:03:55  board   No heartbeat for 2m, and the power draw was flat. Pressed reset.
+       0d 02:03:56  server  booting the main image
+       0d 02:04:56  server  running the main image
+       0d 02:09:55  board   The server is healthy again. The boot took 1m.
+       0d 03:00:00  event   hang kernel
+       0d 03:00:00  server  hung
+       0d 03:01:55  board   No heartbeat for 2m, and the power draw was flat. Asked the server to shut down.
+       0d 03:03:55  board   No heartbeat for 2m, and the power draw was flat. Pressed reset.
+       0d 03:03:56  server  booting the main image
+       0d 03:04:56  server  running the main image
+       0d 03:09:55  board   The server is healthy again. The boot took 1m.
+       0d 04:00:00  event   trip
+       0d 04:00:00  server  off
+       0d 04:00:10  event   outage 1m
+       0d 04:01:10  board   The board restarted.
+       0d 04:01:11  board   The server was off after an outage, perhaps on purpose. Left it alone.
+       0d 07:00:00  event   tap-button
+       0d 07:00:00  server  booting the main image
+       0d 07:00:00  board   The server was on again. Went back to watching it.
+       0d 07:01:01  server  running the main image
+       0d 07:06:00  board   The server is healthy again. The boot took 1m1s.
+       0d 08:00:00  event   hang hardware
+       0d 08:00:00  server  hung
+       0d 08:01:55  board   No heartbeat for 2m, and the power draw was flat. Asked the server to shut down.
+       0d 08:03:55  board   No heartbeat for 2m, and the power draw was flat. Pressed reset.
+       0d 08:03:56  server  booting the main image
+       0d 08:04:06  server  hung
+       0d 08:05:00  event   hold-button
+       0d 08:05:00  server  off
+       0d 08:05:00  board   Someone shut the server down on purpose. Left it alone.
+       0d 09:00:00  event   end
+
+      The server is off.
+      Shutdown requests: 3. Resets: 3. Power cuts: 0. Power-ons: 1.
+
+      """
+    expect run_command("incidents chip").stdout == """
+      Incidents: 5, lasting 3h29m54s in all. Only 4 are kept.
+
+       0d 01:00:30  The server was off, and nobody had shut it down. Switched it on.
+                    Shutdown requests: 0. Resets: 0. Power cuts: 0. Power-ons: 1. Image changes: 0.
+                    Healthy again after 6m, with the main image selected.
+
+       0d 03:01:55  No heartbeat for 2m, and the power draw was flat. Asked the server to shut down.
+                    Shutdown requests: 1. Resets: 1. Power cuts: 0. Power-ons: 0. Image changes: 0.
+                    Healthy again after 8m, with the main image selected.
+
+       0d 04:00:01  The server was off after an outage, perhaps on purpose. Left it alone.
+                    Shutdown requests: 0. Resets: 0. Power cuts: 0. Power-ons: 0. Image changes: 0.
+                    Healthy again after 3h4m49s, with the main image selected.
+
+       0d 08:00:45  No heartbeat for 2m, and the power draw was flat. Asked the server to shut down.
+                    Shutdown requests: 1. Resets: 1. Power cuts: 0. Power-ons: 0. Image changes: 0.
+                    Shut down on purpose after 3m5s.
+
+      """
+  })
+}
+
+test "incidents treats a file that it can't use as history does, and leaves it" with scenarios {
+  with_tool(() => {
+    command = "incidents chip"
+    expect run_command(command) == run_command("history chip") and read_file("chip") is none
+    for bytes in [List.filled(512, u8(0xFF)), List.filled(512, u8(0)), List.filled(513, u8(0))] {
+      write_file("chip", bytes)
+      expect run_command(command) == run_command("history chip")
+      expect read_file_bytes("chip") == bytes
+    }
   })
 }
 
