@@ -104,6 +104,27 @@ spec fn carries_on(state: Memory, contents: Contents) -> Bool {
     and state.history.records(kept.history, Entry { at: u32(kept.clock), event, amount: 1 })
 }
 
+// Forgets the finished incidents of a board that isn't running. Returns whether it saved, which it
+// doesn't if the memory is blank or damaged.
+pub fn clear_incidents() -> Bool {
+  claim never allocates
+  claim never uses storage.Eeprom except [storage.load, storage.mend, storage.save]
+
+  // Nothing else changes, so it gives back no power cycles and undoes no shutdown.
+  claim before storage.mend(state) { last storage.load returned :saved(found) and state == found }
+  claim before storage.save(state) {
+    storage.mend returned true
+      and last storage.load returned :saved(found)
+      and state == Memory { ..found, incidents: found.incidents.without_finished() }
+  }
+
+  claim result == storage.save returned true
+
+  :saved(found) = storage.load() else return false
+  storage.mend(found)
+    and storage.save(Memory { ..found, incidents: found.incidents.without_finished() })
+}
+
 // Returns the entry that it added to the history, if any.
 pub fn Board.tick(edit self) -> Entry? {
   claim never allocates

@@ -121,6 +121,18 @@ test "a restart keeps all that was saved" (saved: Memory) {
   expect state == Memory { ..saved, history: state.history } and Wires.image == saved.image
 }
 
+test "clearing changes only the incidents, in both copies" (saved: Memory) {
+  expect storage.save(saved) and clear_incidents()
+  Eeprom.bytes[each(0, 256)] ^= 1
+  :saved(state) = storage.load() else panic("the memory was lost")
+  expect state == Memory { ..saved, incidents: state.incidents }
+
+  last = saved.incidents.slots[..saved.incidents.size()].last_items(1)
+  still_open = last.filter(incident => incident.ending is :open)
+  expect state.incidents.slots[..state.incidents.size()] == still_open
+  expect state.incidents.time_at(state.clock) == still_open.sum(one => state.clock - one.cause.at)
+}
+
 // Returns the seconds from the start of this reading to the board's first press.
 fn Board.wait_on(edit self, reading: Reading) -> Int {
   earlier = Wires.presses.size

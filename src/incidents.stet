@@ -91,6 +91,19 @@ pub fn Incidents.record(edit self, entry: Entry, image: Image) {
   @finished_time += latest.length
 }
 
+pub fn Incidents.without_finished(self) -> Incidents {
+  claim result.open() == @open() and result.finished_time == 0
+  claim result.count == if @open() is none { 0 } else { 1 }
+
+  var left = Incidents {}
+  if @open() is some(latest) {
+    left.slots[0] = latest
+    left.count = 1
+  }
+
+  left
+}
+
 table begins_incident(event: Event) -> Bool {
   :asked or :reset or :cut or :chose_spare or :chose_main => true
   :powered_on or :power_restored                          => true

@@ -41,6 +41,19 @@ test "a fifth incident pushes out the shortest but for the first, and the older 
   expect kept_of([1, 9, 5, 5, 0, 0]) == [0, 1, 3, 5]
 }
 
+test "after a clear, the open incident is the first, and so it stays" {
+  var found = lasting([9, 9, 9, 9, 9]), log = List<Logged>()
+  for i in 0..12 {
+    entry = Entry { at: u32(1000 + i * i), event: if i % 2 == 0 { :cut } else { :recovered } }
+    found.record(entry, :main)
+    log.push(Logged { entry, image: :main })
+    if i == 0 { found = found.without_finished() }
+    expect_agreement(found, log, 2000)
+  }
+
+  expect found.slots[0].cause.at == 1000 and found.without_finished() == Incidents {}
+}
+
 test "the counts stop at their limits, and the time goes on" {
   var found = lasting(List.filled(65_537, 2))
   expect found.count == 65_535 and found.finished_time == 2 * 65_537

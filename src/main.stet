@@ -13,19 +13,24 @@ import ./storage { Eeprom, eeprom_size }
 
 // The firmware's claims would mean little if other code could press the buttons or save.
 claim never uses signals.Wires except [board.start, board.Board.tick]
-claim never uses Eeprom.write except [board.start, board.Board.tick]
+claim never uses Eeprom.write except [board.start, board.Board.tick, board.clear_incidents]
 
 // Runs a management board that revives a simulated server.
 type Command =
-  | run(scenario: cli.FileOrDash, Run)  // play a scenario, and print what happens
-  | history(eeprom: cli.File)           // print the account that a board has saved
-  | incidents(eeprom: cli.File)         // print each incident, from its cause to its end
+  | run(scenario: cli.FileOrDash, Run)   // play a scenario, and print what happens
+  | history(eeprom: cli.File)            // print the account that a board has saved
+  | incidents(eeprom: cli.File, Report)  // print each incident, from its cause to its end
 
 data Run {
   eeprom: cli.File?,  // keep the board's 512 bytes in this file, which is made if it's missing
 }
 
+data Report {
+  clear: Bool,  // then forget every incident that has finished
+}
+
 Command is cli.Cli
+Report is cli.Cli
 Run is cli.Cli { eeprom as "-e --eeprom FILE" }
 
 // Input that was read, but can't be used.
@@ -44,8 +49,11 @@ fn run(source: Path?, eeprom: Path?) {
 
   earlier: Chip? = read_chip(path) catch io.Error { reason: :missing, .. } { none }
   later = play(script, earlier else Chip {})
+  save_chip(path, earlier, later, otherwise: "this one wasn't saved")
+}
 
-  // Saving over another run's file would lose the power cycles that it counted.
+// Saving over another run's file would lose the power cycles that it counted.
+fn save_chip(path: Path, earlier: Chip?, later: Chip, otherwise: Str) {
   io.update(path, found => {
     is_unchanged = if found is some(bytes) {
       earlier is some(had) and bytes == had.bytes[..]
@@ -54,7 +62,7 @@ fn run(source: Path?, eeprom: Path?) {
     }
 
     if not is_unchanged {
-      fail Refusal { message: "another run changed the EEPROM file, so this one wasn't saved" }
+      fail Refusal { message: "another run changed the EEPROM file, so {otherwise}" }
     }
 
     copy later.bytes[..]
@@ -90,13 +98,28 @@ fn print_report(eeprom: Chip, report: fn(Memory) -> Text) {
   io.with_stdout(add => add(text))
 }
 
+fn print_incidents(path: Path, should_clear: Bool) {
+  claim if not should_clear { save_chip never called }
+  claim before save_chip(_, _, _, _) { print_report returned _ }
+  claim never uses files except [files.read, save_chip]
+
+  earlier = read_chip(path)
+  print_report(earlier, account.incident_report)
+  if not should_clear { return }
+  var later = copy earlier
+  is_cleared = with Eeprom = edit later { board.clear_incidents() }
+  if is_cleared {
+    save_chip(path, earlier, later, otherwise: "nothing was cleared")
+  }
+}
+
 fn main() -> u8 {
   command = cli.read<Command>("reviver") catch e { return cli.report(e) }
   {
     match command {
       :run(source, options) => run(source.path(), options.eeprom?.path())
       :history(eeprom) => print_report(read_chip(eeprom.path()), account.report)
-      :incidents(eeprom) => print_report(read_chip(eeprom.path()), account.incident_report)
+      :incidents(eeprom, options) => print_incidents(eeprom.path(), options.clear)
     }
   } catch e {
     return match e {

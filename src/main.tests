@@ -142,6 +142,65 @@ test "incidents are told in full after they've left the history, and the last ru
   })
 }
 
+test "clearing prints the report, and leaves only the open incident" with scenarios {
+  with_tool(() => {
+    play_three_incidents()
+    expect run_command("incidents chip --clear") == CommandResult { stdout: three_incidents }
+    expect run_command("incidents chip").stdout == """
+      Incidents: 1, lasting 1d6h48m58s in all.
+
+       0d 05:11:02  No progress in the start of services (code 0xd7) for 10m, and the power draw was flat. Pressed reset.
+                    Shutdown requests: 0. Resets: 6. Power cuts: 5. Power-ons: 5. Image changes: 5.
+                    Still open after 1d6h48m58s.
+
+      """
+    expect run_command("history chip").stdout == """
+      What the board did, by the time that it had been awake:
+        (Only the latest 16 entries are kept.)
+       0d 05:33:07  No progress in the start of services (code 0xd7) for 10m, and the power draw was flat. Went back to the main image and pressed reset.
+       0d 05:43:37  No progress in the kernel (code 0x50) for 10m, and the power draw was flat. Cut the power.
+       0d 05:44:08  Switched the server back on.
+       0d 05:54:38  No progress in the kernel (code 0x50) for 10m, and the power draw was flat. Selected the spare image and pressed reset.
+       0d 06:05:25  No progress in the start of services (code 0xd7) for 10m, and the power draw was flat. Waited, since the limit on power cycles was reached.
+       1d 03:12:52  No progress in the start of services (code 0xd7) for at least 18h12m15s, and the power draw was flat. Cut the power.
+       1d 03:13:23  Switched the server back on.
+       1d 03:24:10  No progress in the start of services (code 0xd7) for 10m, and the power draw was flat. Went back to the main image and pressed reset.
+       1d 03:34:40  No progress in the kernel (code 0x50) for 10m, and the power draw was flat. Waited, since the limit on power cycles was reached.
+       1d 05:22:20  No progress in the kernel (code 0x50) for 1h57m40s, and the power draw was flat. Cut the power.
+       1d 05:22:51  Switched the server back on.
+       1d 05:33:21  No progress in the kernel (code 0x50) for 10m, and the power draw was flat. Selected the spare image and pressed reset.
+       1d 05:44:08  No progress in the start of services (code 0xd7) for 10m, and the power draw was flat. Cut the power.
+       1d 05:44:39  Switched the server back on.
+       1d 05:55:26  No progress in the start of services (code 0xd7) for 10m, and the power draw was flat. Went back to the main image and pressed reset.
+       1d 06:05:56  No progress in the kernel (code 0x50) for 10m, and the power draw was flat. Waited, since the limit on power cycles was reached.
+
+      A usual boot:
+        firmware  19s
+        loader    4s
+        kernel    12s
+        services  25s
+
+      At 1d 12:00:00, the main image was selected. Of 3 a day, 0 power cuts and 0 power-ons were left.
+
+      """
+
+    expect run_on_chip("10m end").exit_code == 0
+    expect run_command("incidents chip --clear").stdout
+      .starts_with("Incidents: 1, lasting 1d6h54m3s")
+    expect run_command("incidents chip").stdout == "No incidents.\n"
+  })
+}
+
+test "clearing an older file keeps its history, its limit and its shutdown" with scenarios {
+  with_tool(() => {
+    write_file("chip", each(old_files.in_trouble(), old_files.shut_down()))
+    earlier = run_command("history chip")
+    expect run_command("incidents chip --clear") == CommandResult { stdout: "No incidents.\n" }
+    expect run_command("history chip") == earlier
+    expect run_on_chip("0s trip; 1h end").stdout.contains("The server is off.")
+  })
+}
+
 test "four incidents are kept, and all are counted" with scenarios {
   with_tool(() => {
     lines = "1h trip; 2h hang kernel; 3h hang kernel; 4h trip; 4h10s outage 1m; 7h tap-button"
@@ -217,13 +276,16 @@ test "four incidents are kept, and all are counted" with scenarios {
 
 test "incidents treats a file that it can't use as history does, and leaves it" with scenarios {
   with_tool(() => {
-    command = "incidents chip"
+    command = each("incidents chip", "incidents chip --clear")
     expect run_command(command) == run_command("history chip") and read_file("chip") is none
     for bytes in [List.filled(512, u8(0xFF)), List.filled(512, u8(0)), List.filled(513, u8(0))] {
       write_file("chip", bytes)
       expect run_command(command) == run_command("history chip")
       expect read_file_bytes("chip") == bytes
     }
+
+    write_file("chip", "not a board\n")
+    expect run_command(command) == refusal(1, "an EEPROM file has to be exactly 512 bytes")
   })
 }
 
@@ -240,10 +302,21 @@ test "two commands at once act as if one ran after the other" (
   with_tool(() => check_concurrent(first.arguments, second.arguments, busy: ["another run"]))
 }
 
+test "a clear loses nothing that a run saves at the same time" with scenarios {
+  with_tool(() => {
+    clear = "incidents chip --clear"
+    other = each("run trip -e chip", clear, "incidents chip")
+    expect run_command("run freeze -e chip").exit_code == 0
+    (first, second) = each((clear, other), (other, clear))
+    check_concurrent(first, second, busy: ["another run"])
+  })
+}
+
 test "whatever fails, the EEPROM file is the old one or the new one" with scenarios {
   with_tool(() => {
     expect run_command("run freeze -e chip").exit_code == 0
-    check_all_or_nothing("run trip -e chip", reads: ["history chip"])
+    command = each("run trip -e chip", "incidents chip --clear")
+    check_all_or_nothing(command, reads: ["history chip", "incidents chip"])
   })
 }
 

@@ -28,8 +28,20 @@ expect_text out 'Selected the spare image and pressed reset.'
 
 # A year with a dead server gets three cuts in each of its 365 days.
 printf '0s break both firmware\n0s reboot\n365d end\n' > dead
-expect_exit 0 "$PROGRAM" run dead
+expect_exit 0 "$PROGRAM" run dead --eeprom year
 expect_text out 'Power cuts: 1095. Power-ons: 1095.'
+expect_exit 0 "$PROGRAM" incidents year
+expect_text out 'Power cuts: at least 255. Power-ons: at least 255.'
+expect_text out 'Still open after 364d23h'
+
+# A report that's lost clears nothing.
+cp chip uncleared
+if "$PROGRAM" incidents chip --clear > /dev/full 2> err; then exit 1; fi
+cmp chip uncleared
+expect_exit 0 "$PROGRAM" incidents chip --clear
+expect_text out 'with the spare image selected.'
+expect_exit 0 "$PROGRAM" incidents chip
+expect_text out 'No incidents.'
 
 echo '1h explode' > bad
 expect_exit 1 "$PROGRAM" run bad
