@@ -50,12 +50,13 @@ pub fn Incidents.open(self) -> Incident? {
 // Whether these could have happened, one at a time, by this time on the board's clock. If so, no
 // length is negative and their total fits in 32 bits.
 pub fn Incidents.fit_before(self, now: Int) -> Bool {
-  for i in 0..@size() - 1 {
-    if @slots[i].ending is :open { return false }
-  }
+  since = if @open() is some(latest) { latest.cause.at } else { @finished_time }
 
-  latest = @open() else return @finished_time <= now
-  @finished_time <= latest.cause.at <= now
+  // With a loop here, the compiler would test all this at each tick of the clock.
+  @finished_time <= since <= now
+    and (@count < 2 or @slots[0].ending is not :open)
+    and (@count < 3 or @slots[1].ending is not :open)
+    and (@count < 4 or @slots[2].ending is not :open)
 }
 
 pub fn Incidents.time_at(self, now: Int) -> Int {
