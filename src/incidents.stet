@@ -73,6 +73,10 @@ pub fn Incidents.record(edit self, entry: Entry, image: Image) {
   claim @follows(old self, entry, image)
   claim @fit_before(entry.at)
 
+  // Whatever is dropped, no time is lost or counted twice, and neither is when the trouble began.
+  claim @time_at(entry.at) == (old self).time_at(entry.at)
+  claim if old @count > 0 { @slots[0].cause == (old @slots)[0].cause }
+
   if @open() is none {
     if not begins_incident(entry.event) { return }
     if @size() == capacity { @drop_shortest() }

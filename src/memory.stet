@@ -150,6 +150,11 @@ pub fn Memory.decode(record: Record) -> Memory? {
 }
 
 fn history_in(record: Record) -> History? {
+  claim if result is some(found) { has_history(record, found) }
+  claim every saved: History {
+    if has_history(record, saved) { result == saved }
+  }
+
   var ring = History { next: try Slot.of(record[3] & 0x7F), is_full: has_bit(record[3], 7) }
   for slot in 0..history.capacity { ring.slots[slot] = try entry_at(record, slot) }
   ring
@@ -157,6 +162,11 @@ fn history_in(record: Record) -> History? {
 
 // Keeps as many of the latest entries as now fit.
 fn old_history_in(record: Record) -> History? {
+  claim if result is some(found) { has_old_history(record, found) }
+  claim every saved: History {
+    if has_old_history(record, saved) { result == saved }
+  }
+
   next = Int(record[3] & 0x7F)
   if next >= old_capacity { return none }
   kept = min(if has_bit(record[3], 7) { old_capacity } else { next }, history.capacity)
@@ -175,6 +185,11 @@ fn entry_at(record: Record, slot: Int) -> Entry? {
 }
 
 fn incidents_in(record: Record) -> Incidents? {
+  claim if result is some(found) { has_incidents(record, found) }
+  claim every saved: Incidents {
+    if has_incidents(record, saved) { result == saved }
+  }
+
   var kept = Incidents { count: record.load_le16(172), finished_time: record.load_le32(174) }
   for slot in 0..incidents.capacity {
     kept.slots[slot] = try incident_at(record, incidents_offset + slot * incident_size)
