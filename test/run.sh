@@ -34,6 +34,12 @@ expect_exit 0 "$PROGRAM" incidents year
 expect_text out 'Power cuts: at least 255. Power-ons: at least 255.'
 expect_text out 'Still open after 364d23h'
 
+# The count of incidents stops, but their time doesn't: each of these takes eight minutes.
+seq 10 10 660000 | sed 's/$/m hang kernel/' > flaky
+expect_exit 0 "$PROGRAM" run flaky --eeprom many
+expect_exit 0 "$PROGRAM" incidents many
+expect_text out 'Incidents: at least 65535, lasting 366d16h in all. Only 4 are kept.'
+
 # A report that's lost clears nothing.
 cp chip uncleared
 if "$PROGRAM" incidents chip --clear > /dev/full 2> err; then exit 1; fi
