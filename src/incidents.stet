@@ -41,9 +41,18 @@ pub data Incidents {
   finished_time: u32 = 0,
 }
 
-pub fn Incidents.size(self) -> Int { min(Int(@count), capacity) }
+pub fn Incidents.size(self) -> Int {
+  claim result == min(@count, 4)
+
+  min(Int(@count), capacity)
+}
 
 pub fn Incidents.open(self) -> Incident? {
+  claim match @slots[..@size()].last() {
+    some(latest) if latest.ending is :open => result == latest
+    else => result is none
+  }
+
   if @count > 0 and @slots[@size() - 1].ending is :open { @slots[@size() - 1] } else { none }
 }
 
@@ -61,6 +70,8 @@ pub fn Incidents.fit_before(self, now: Int) -> Bool {
 
 pub fn Incidents.time_at(self, now: Int) -> Int {
   require 0 <= now, @fit_before(now)
+
+  claim result == @finished_time + if @open() is some(last) { now - last.cause.at } else { 0 }
 
   latest = @open() else return @finished_time
   @finished_time + latest.length_at(now)
