@@ -5,6 +5,7 @@ A tiny management board that revives a home server while its owner is away. It w
     stet build                                              # writes tmp/main
     tmp/main run scenarios/vacation.txt --eeprom tmp/board  # plays two weeks, and prints a timeline
     tmp/main history tmp/board                              # prints the board's own account
+    tmp/main incidents tmp/board                            # prints each incident, from its cause to its end
 
 Part of that account:
 
@@ -12,7 +13,23 @@ Part of that account:
     4d 00:03:55  No heartbeat for 2m, and the power draw was flat. Pressed reset.
     4d 00:09:31  After 5m, the disk check (code 0x61) was still making progress. Waited.
 
-Each run begins with a healthy server. With `--eeprom`, the board carries on with the history, timings and limit that it had. The exit code is 1 for a scenario or an EEPROM file that can't be used, and 2 for a bad command line or a file that can't be read or saved.
+Each run begins with a healthy server. With `--eeprom`, the board carries on with the history, incidents, timings and limit that it had. The exit code is 1 for a scenario or an EEPROM file that can't be used or was changed meanwhile, and 2 for a bad command line or a file that can't be read or saved.
+
+## Incidents
+
+The history keeps only its latest 16 entries, so the board also sums up each incident as it goes:
+
+    Incidents: 1, lasting 8m in all.
+
+     0d 02:01:55  No heartbeat for 2m, and the power draw was flat. Asked the server to shut down.
+                  Shutdown requests: 1. Resets: 1. Power cuts: 0. Power-ons: 0. Image changes: 0.
+                  Healthy again after 8m, with the main image selected.
+
+An incident begins with a press, a wait for the limit, or a server found off after an outage. It ends with five minutes of health or a deliberate shutdown. Four are kept: the first, the latest and the two longest between them. The heading counts them all.
+
+Before a trip, run `incidents FILE --clear`. It prints the report, and then forgets every incident that has finished.
+
+A file from before there were incidents still opens, with its latest 16 entries and no incidents. Once it has been saved again, the older program takes it for damaged.
 
 ## What the board does
 
@@ -67,11 +84,18 @@ An IMAGE is `main`, `spare` or `both`. A STAGE is `firmware`, `loader`, `kernel`
 - The board presses at most one thing, and only after it has saved that decision as the newest entry in its history. It carries out each decision that it has saved, and only stops deciding if a save fails. Its clock is saved every 10 minutes.
 - The firmware never panics or uses the heap. No other code uses the wires or writes to the EEPROM.
 
+**Incidents,** for each entry that the board makes:
+
+- It begins, adds to or ends an incident by the rules in NOTES.md, in the same save as the entry. Nothing else in a second or a start changes the incidents, unless the memory is lost.
+- An open one ends when the board sees five minutes of health, or takes in a new shutdown, and at no other time.
+- Making room for a fifth drops the shortest but for the first, and takes nothing from the totals.
+- Clearing can only save the memory that it loaded, less its finished incidents and their totals. `incidents` writes no file without `--clear`, nor before it has printed the report.
+
 **Saving and restarting:**
 
-- Every memory reads back as it was encoded. A save only succeeds if both copies read back, and doesn't touch the second until the first has.
+- Every memory reads back as it was encoded. One in the older layout reads back with its latest 16 entries, no incidents and the rest as it was. A save only succeeds if both copies read back, and doesn't touch the second until the first has.
 - A load finds the saved memory in a whole first copy, or in a whole second one if the first fails its checksum. One damaged byte loses nothing. One in each copy is noticed, and isn't taken for a new chip.
-- A start presses nothing, keeps all that it loaded, and mends both copies before it saves anything new. A damaged memory counts as having used the whole limit.
+- A start presses nothing, keeps all that it loaded, and mends one copy from the other, without writing to the good one, before it saves anything new. A damaged memory counts as having used the whole limit.
 
 **The limit, over a run of any length:** no 24 hours of real time have four cuts or four power-ons, however often the board restarts.
 
@@ -86,13 +110,15 @@ An IMAGE is `main`, `spare` or `both`. A STAGE is `firmware`, `loader`, `kernel`
 
 ## What's only tested
 
-- A loss of power at any byte of a save, and again at any byte of the next start, leaves the old memory or the new one.
+- A loss of power at any byte of a save, and again at any byte of the next start, leaves the old memory or the new one. So does one as an older file is carried on, even if it has a spoiled copy.
+- Over whole runs, the saved incidents agree with a plain model that keeps every entry. That's checked in the random runs below, and with a loss of power at each write of five incidents.
+- Clearing does save, and gives way to a run that changed the file meanwhile.
 - The remedies do revive the server, and come in the rest of their order. A good boot is learned.
 - The rules hold against what the simulated server really did, by real time, in 600 random runs that mix every kind of event. They check the wait before each press, the learned timings and the account's times for boots and hangs, and 400 of them that the server comes back.
-- The simulator, whose boots are compared with a model of the table of events, the scenario reader, the command line, and which waits the account records and how it words them.
+- The simulator, whose boots are compared with a model of the table of events, the scenario reader, the command line, which waits the account records, and the wording of the account and of the incidents.
 
 Nothing in the firmware is left to a check at run time. The simulated server holds still while the board reads, saves and presses. On real hardware it could change in between.
 
 ## The code
 
-src/board.stet is the firmware's entry point. It reaches the world only through two ports: `Wires`, in src/signals.stet with the progress codes, and `Eeprom`, in src/storage.stet. src/memory.stet has the layout of the saved bytes, and src/sim/ has the simulator. src/waits.stet and src/limit.stet are only for the proofs, and aren't built.
+src/board.stet is the firmware's entry point. It reaches the world only through two ports: `Wires`, in src/signals.stet with the progress codes, and `Eeprom`, in src/storage.stet. src/incidents.stet sums up the incidents, src/memory.stet has the layout of the saved bytes, and src/sim/ has the simulator. src/waits.stet and src/limit.stet are only for the proofs, and aren't built.
