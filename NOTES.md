@@ -1,7 +1,9 @@
 # Notes
 
 ## Open questions about the spec
-None.
+- Should the cut that finishes a shutdown wait for a disk check, and for the limit? The ticket names neither, so rules 1 and 4 win, and the cut comes in the first second that they allow. That can be just as a check ends, when the server might soon have switched off or become healthy.
+- Does a second `shutdown` command, on a server that restarted instead of switching off, get a whole hour? It does if it makes an entry of its own, so that it isn't cut short. A tap of the button never does, even where it repeats the entry.
+- Should a board that has lost its memory leave off any server that it finds off? A server that restarted on the way down and was then cut looks like one that tripped. So if both copies are damaged afterward, it's switched on a day later. Preventing that would leave a tripped server off too.
 
 ## Rules that must always hold
 1. A disk check that is still showing progress is never interrupted.
@@ -12,20 +14,24 @@ None.
 6. A healthy server is left alone, and a hung one that the buttons can revive is revived. Where the board can't rule out a shutdown, rule 2 wins.
 7. A kept incident's cause, counts and length, and the totals, agree exactly with what the board recorded, however much has since left the history, and through restarts and a loss of power during any save.
 8. Neither clearing the incidents nor carrying on from an older file gives back a power cycle, changes the timings or the image, or undoes a shutdown.
+9. A shutdown that finishes within its hour is never cut short.
+10. A server whose power is cut to finish a shutdown stays off until I start it.
 
 ## Other rules that a user would notice
 - Switching on a server that lost power, or that shut down at the board's request, counts toward the limit. Resets don't.
 - A stuck disk check whose disks keep seeking is waited on forever.
 - A mains outage wipes the signs of a deliberate shutdown, so the board leaves off a server that it then finds off, even if it had switched it off itself, or was waiting for the limit. A server that was on before the outage comes back by itself.
 - If I shut the server down and start it again while the board has no power, and the board next finds it off or showing a reboot's codes, it leaves it alone, even if it has tripped or that reboot has hung. That includes a run that begins with `0s trip`, after one that ended in a shutdown. After an outage, only a server that's found off is left.
-- A server that restarts instead of switching off is left alone, even if it hangs or loses power. Once the board has seen it healthy for five minutes, it revives it again. A board that had no power at the restart, or has lost its memory since, takes it that I started the server.
+- A server that restarts instead of switching off isn't revived, even if it hangs or loses power, and it's cut when its hour is up, even if its heart has begun to beat. Once the board has seen it healthy for five minutes, it revives it again. A board that had no power at the restart, or has lost its memory since, takes it that I started the server.
 - A boot has failed unless it ends in five minutes of steady heartbeat. Firmware that keeps restarting on one code looks like slow firmware, so if it then boots, that time is learned.
-- A press counts as made, in the limit and in its incident, even if the board loses power between saving it and making it. A lost reset means that the next remedy is a power cut, and a lost third power-on leaves the server off for up to a day.
+- A press counts as made, in the limit and in its incident, even if the board loses power between saving it and making it. A lost reset means that the next remedy is a power cut, and a lost third power-on leaves the server off for up to a day. A lost cut that was to finish a shutdown is made again an hour later.
 - `--eeprom` takes any file of exactly 512 bytes that isn't the board's for a damaged chip, and overwrites it.
-- A shutdown is deliberate if the server posts a halting code, or someone presses the case's button. The board leaves it alone even if it then hangs.
+- A shutdown is deliberate if the server posts a halting code, or someone presses the case's button. If the server is still on an hour after the entry for that, the board cuts the power and leaves it off. That begins no incident, and the server going off makes no entry.
+- A second tap or a restart of the server doesn't begin that hour again. A restart of the board does, from its first reading. The hour is dropped if the server goes off, or the board goes back to watching it.
+- The cut that finishes a shutdown counts toward the limit. It waits, with no entry, until the limit allows a cut, and until a disk check has ended or been still for an hour. Its entry says "1h" however late it comes.
 - Starting the server within a second of it halting looks like a restart on the way down, so the board leaves that boot alone.
 - A server that loses power with no such sign is switched on 30 seconds after the last sign that it was on.
-- The board doesn't cut the power or ask for a shutdown unless the limit also lets it switch the server on again.
+- The board doesn't cut the power or ask for a shutdown unless the limit also lets it switch the server on again. Finishing my shutdown needs no power-on.
 - The spare image stays selected until the owner next shuts the server down, or it fails too.
 - The first good boot sets the timings, and each later one moves them a quarter of the way.
 - A boot isn't learned if it's from the spare image, the board missed its start, its codes fell back to an earlier stage, or a stage took over an hour. A disk check's time is never learned, though the account includes it in the boot's.
