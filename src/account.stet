@@ -31,6 +31,9 @@ pub fn describe(entry: Entry) -> Text {
     :found_off => "The server was off after an outage, perhaps on purpose. Left it alone."
     :resumed => "The server was on again. Went back to watching it."
     :came_back => "The server restarted instead of switching off. Left it alone unless it stays up."
+    :finished_shutdown => {
+      "The server was still on 1h after it was shut down. Cut the power, and left it off."
+    }
   }
 
   if entry.symptom is some(symptom) { "{evidence(entry, symptom)} {deed}" } else { deed }

@@ -10,17 +10,24 @@ import ./memory { Memory, Stance, Tried }
 import ./remedy { Room }
 import ./signals { Reading, Stage, Wires }
 import ./storage { Contents }
+import ./timings
 import ./waits
 import ./watch { Symptom, Watch }
 
 // The clock is saved this often, so a restart sets it back by less than this.
 const checkpoint_interval = 10 * 60
 
+// The owner's shutdown gets this long to finish by itself.
+const shutdown_time = 60 * 60
+
 pub type Board {
   pub readonly memory: Memory,
   watch: Watch = Watch.new(),
   // The stages whose slowness is already in the history, so that one wait makes one entry.
   excused: [Bool; 8] = [false; 8],
+  // The seconds that the server has stayed on since its owner shut it down. This isn't saved, so a
+  // board that restarts begins the hour again.
+  lingered: u16? = none,
   // A board that can't save can't count its power cycles, so it does nothing until it restarts.
   pub readonly has_stood_down: Bool = false,
 }
@@ -192,7 +199,7 @@ pub fn Board.tick(edit self) -> Entry? {
   match entry.event {
     :asked | :powered_on | :power_restored => Wires.tap_power()
     :reset | :chose_spare | :chose_main => Wires.pulse_reset()
-    :cut => Wires.hold_power()
+    :cut | :finished_shutdown => Wires.hold_power()
     else => {}
   }
 
@@ -396,7 +403,11 @@ fn Board.decide(edit self, reading: Reading) -> Entry? {
   if Time.of(@memory.clock + 1) is some(now) { @memory.clock = now }
   previous = @watch.latest
   @watch.observe(reading)
-  entry = try @respond(previous, reading)
+  @lingered = @time_since_shutdown(reading)
+
+  // The response comes first, since there's no cut if it goes back to watching the server.
+  response = @respond(previous, reading)
+  entry = if @should_finish_shutdown(reading) { @finish_shutdown(reading) } else { try response }
   @memory.history.add(entry)
   @memory.incidents.record(entry, @memory.image)
   entry
@@ -453,6 +464,30 @@ fn Board.leave_to_owner(
     :left_off if was_halting => @take_stance(:came_back, @entry(:came_back, reading))
     else => @take_stance(:watching, @entry(:resumed, reading))
   }
+}
+
+fn Board.time_since_shutdown(self, reading: Reading) -> u16? {
+  if not reading.is_on() { return none }
+  if @memory.stance is :left_off and @lingered is some(seconds) { return seconds.saturating_add(1) }
+
+  // A reboot's codes don't begin the hour, since the owner may have started the server unseen.
+  if reading.is_deliberate() { 0 } else { none }
+}
+
+fn Board.should_finish_shutdown(self, reading: Reading) -> Bool {
+  seconds = @lingered else return false
+  is_checking = reading.stage() is :disk_check and @watch.quiet < timings.disk_check_patience
+  seconds >= shutdown_time
+    and @memory.stance is :left_off
+    and not is_checking
+    and @memory.cuts.has_room(@memory.clock)
+}
+
+fn Board.finish_shutdown(edit self, reading: Reading) -> Entry {
+  @memory.cuts = @memory.cuts.spent(@memory.clock)
+  @lingered = none
+  @start_over()
+  @entry(:finished_shutdown, reading)
 }
 
 fn Board.entry(

@@ -26,6 +26,7 @@ pub type Event =
   | found_off
   | resumed
   | came_back
+  | finished_shutdown
 
 pub data Entry {
   at: u32,

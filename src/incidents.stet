@@ -127,6 +127,7 @@ table begins_incident(event: Event) -> Bool {
   :first_start or :restarted or :memory_lost              => false
   :booted or :recovered or :waited                        => false
   :left_off or :resumed or :came_back                     => false
+  :finished_shutdown                                      => false
 }
 
 // Frees the last slot. The first incident always stays, since it says when the trouble began.

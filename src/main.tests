@@ -289,6 +289,135 @@ test "incidents treats a file that it can't use as history does, and leaves it" 
   })
 }
 
+fn timeline(lines: Str) -> Text {
+  outcome = run_on_chip(lines)
+  expect outcome.exit_code == 0
+  outcome.stdout
+}
+
+test "a shutdown that hangs is finished after an hour, which is no incident" with scenarios {
+  with_tool(() => {
+    lines = "1h stall halting; 1h shutdown; 14d end"
+    expect timeline(lines) == """
+       0d 00:00:00  board   Started with a blank memory.
+       0d 01:00:00  event   stall halting
+       0d 01:00:00  event   shutdown
+       0d 01:00:00  server  shutting down
+       0d 01:00:00  board   Someone shut the server down on purpose. Left it alone.
+       0d 01:00:08  server  hung
+       0d 02:00:00  board   The server was still on 1h after it was shut down. Cut the power, and left it off.
+       0d 02:00:01  server  off
+      14d 00:00:00  event   end
+
+      The server is off.
+      Shutdown requests: 0. Resets: 0. Power cuts: 1. Power-ons: 0.
+
+      """
+    expect run_command("history chip").stdout == """
+      What the board did, by the time that it had been awake:
+       0d 00:00:00  Started with a blank memory.
+       0d 01:00:00  Someone shut the server down on purpose. Left it alone.
+       0d 02:00:00  The server was still on 1h after it was shut down. Cut the power, and left it off.
+
+      A usual boot:
+        firmware  not learned yet
+        loader    not learned yet
+        kernel    not learned yet
+        services  not learned yet
+
+      At 14d 00:00:00, the main image was selected. Of 3 a day, 3 power cuts and 3 power-ons were left.
+
+      """
+    expect run_command("incidents chip").stdout == "No incidents.\n"
+  })
+}
+
+test "a second tap doesn't put off the cut, and the next start is watched" with scenarios {
+  with_tool(() => {
+    lines = "1h hang kernel; 1h3m tap-button; 1h30m tap-button; 5h tap-button; 6h end"
+    expect timeline(lines) == """
+       0d 00:00:00  board   Started with a blank memory.
+       0d 01:00:00  event   hang kernel
+       0d 01:00:00  server  hung
+       0d 01:01:55  board   No heartbeat for 2m, and the power draw was flat. Asked the server to shut down.
+       0d 01:03:00  event   tap-button
+       0d 01:03:00  board   Someone shut the server down on purpose. Left it alone.
+       0d 01:30:00  event   tap-button
+       0d 02:03:00  board   The server was still on 1h after it was shut down. Cut the power, and left it off.
+       0d 02:03:01  server  off
+       0d 05:00:00  event   tap-button
+       0d 05:00:00  server  booting the main image
+       0d 05:00:00  board   The server was on again. Went back to watching it.
+       0d 05:01:01  server  running the main image
+       0d 05:06:00  board   The server booted and stayed up. The boot took 1m1s.
+       0d 06:00:00  event   end
+
+      The server is running the main image.
+      Shutdown requests: 1. Resets: 0. Power cuts: 1. Power-ons: 0.
+
+      """
+  })
+}
+
+test "a shutdown that takes its whole hour, or ends in health, isn't cut" with scenarios {
+  with_tool(() => {
+    lines =
+      "1h slow halting 1h; 1h shutdown; 3h tap-button; 4h loop main halting; 4h shutdown; 7h end"
+    expect timeline(lines) == """
+       0d 00:00:00  board   Started with a blank memory.
+       0d 01:00:00  event   slow halting 1h
+       0d 01:00:00  event   shutdown
+       0d 01:00:00  server  shutting down
+       0d 01:00:00  board   Someone shut the server down on purpose. Left it alone.
+       0d 02:00:00  server  off
+       0d 03:00:00  event   tap-button
+       0d 03:00:00  server  booting the main image
+       0d 03:00:00  board   The server was on again. Went back to watching it.
+       0d 03:01:01  server  running the main image
+       0d 03:06:00  board   The server booted and stayed up. The boot took 1m1s.
+       0d 04:00:00  event   loop main halting
+       0d 04:00:00  event   shutdown
+       0d 04:00:00  server  shutting down
+       0d 04:00:00  board   Someone shut the server down on purpose. Left it alone.
+       0d 04:00:08  server  booting the main image
+       0d 04:00:08  board   The server restarted instead of switching off. Left it alone unless it stays up.
+       0d 04:01:09  server  running the main image
+       0d 04:06:10  board   The server was on again. Went back to watching it.
+       0d 04:06:15  board   The server booted and stayed up. The boot took 1m1s.
+       0d 07:00:00  event   end
+
+      The server is running the main image.
+      Shutdown requests: 0. Resets: 0. Power cuts: 0. Power-ons: 0.
+
+      """
+  })
+}
+
+test "a board that restarts begins a shutdown's hour again" with scenarios {
+  with_tool(() => {
+    lines = "1h stall halting; 1h shutdown; 1h40m board-restart; 4h board-restart; 6h end"
+    expect timeline(lines) == """
+       0d 00:00:00  board   Started with a blank memory.
+       0d 01:00:00  event   stall halting
+       0d 01:00:00  event   shutdown
+       0d 01:00:00  server  shutting down
+       0d 01:00:00  board   Someone shut the server down on purpose. Left it alone.
+       0d 01:00:08  server  hung
+       0d 01:40:00  event   board-restart
+       0d 01:40:00  board   The board restarted.
+       0d 02:40:01  board   The server was still on 1h after it was shut down. Cut the power, and left it off.
+       0d 02:40:02  server  off
+       0d 04:00:00  event   board-restart
+       0d 04:00:00  board   The board restarted.
+       0d 06:00:00  event   end
+
+      The server is off.
+      Shutdown requests: 0. Resets: 0. Power cuts: 1. Power-ons: 0.
+
+      """
+  })
+}
+
 table Concurrent | arguments: Str {
   freeze         | "run freeze -e chip"
   trip           | "run trip -e chip"

@@ -18,7 +18,7 @@ pub data Timings { laps: [Lap; 4] = [0; 4] }
 const unlearned_patience = 10 * 60
 const heartbeat_patience = 2 * 60
 const shutdown_patience = 5 * 60
-const disk_check_patience = 60 * 60
+pub const disk_check_patience = 60 * 60
 
 table lap_index(stage: Stage) -> Int? {
   :firmware => 0

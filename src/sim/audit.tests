@@ -18,6 +18,7 @@ type Audit {
   // A shutdown stands until the owner starts the server, or it has been back up for five minutes.
   typed_shutdown: Bool = false,
   pressed_button: Bool = false,
+  shut_down_at: Int = 0,
   // Whether it was shut down, or off in an outage, and the board hasn't seen it on since.
   may_stay_off: Bool = false,
   // Whether the board saw it restart while halting, and hasn't seen it off or healthy since.
@@ -46,9 +47,15 @@ fn Audit.saved(self) -> Memory {
   state
 }
 
+fn Audit.newest(self) -> Entry {
+  kept = @saved().history
+  kept.get(kept.size() - 1)
+}
+
 fn Audit.apply(edit self, happening: Happening) {
   was_off = @bench.server.status() is :off
   if not @bench.apply(happening) { return }
+  if not @typed_shutdown and not @pressed_button { @shut_down_at = @bench.now }
   match happening {
     :owner(:shutdown) => @typed_shutdown = true
     :owner(:tap_button | :hold_button) => {
@@ -79,7 +86,12 @@ fn Audit.pass(edit self, seconds: Int) {
     if outcome is not :nothing { @check_incidents() }
     if outcome is :recorded(entry) { @check_account(entry) }
     if @bench.presses != earlier {
-      @check_wait(status, reading.stage())
+      if @typed_shutdown or @pressed_button {
+        @check_finish(earlier)
+      } else {
+        @check_wait(status, reading.stage())
+      }
+
       @check_press(earlier, status is not :off and reading.stage() is :disk_check)
     }
 
@@ -138,8 +150,18 @@ fn Audit.follow_shutdown(edit self, status: Status, previous: Reading, reading: 
   if status is :booting and not @has_come_back { @typed_shutdown = false }
 }
 
-// A press has to come after the whole wait in README.md's table, or at the start of a fourth boot.
+// All that the board may do to a server that's been shut down is to cut it, after an hour.
+fn Audit.check_finish(self, earlier: Presses) {
+  expect @bench.presses == Presses { ..earlier, cuts: earlier.cuts + 1 }
+  expect @newest().event is :finished_shutdown
+  expect @bench.now - @shut_down_at >= 3600
+}
+
+// A remedy has to come after the whole wait in README.md's table, or at the start of a fourth boot.
 fn Audit.check_wait(edit self, status: Status, stage: Stage) {
+  expect @running_for <= 5  // The first heartbeat may take that long.
+  expect @newest().event is not :finished_shutdown
+
   promised = match stage {
     _ if status is :off => 30
     :firmware => @boot_wait(0)
@@ -166,8 +188,6 @@ fn Audit.boot_wait(self, index: Int) -> Int {
 
 fn Audit.check_press(edit self, earlier: Presses, is_in_check: Bool) {
   now = @bench.now
-  expect not @typed_shutdown and not @pressed_button
-  expect @running_for <= 5  // The first heartbeat may take that long.
 
   // A working check's disks seek at least every four seconds.
   if is_in_check { expect now - @last_check_progress >= 3600 - 4 }
@@ -177,9 +197,8 @@ fn Audit.check_press(edit self, earlier: Presses, is_in_check: Bool) {
   expect @cuts.count(time => now - time < 86_400) <= 3
   expect @starts.count(time => now - time < 86_400) <= 3
 
-  state = @saved()
-  newest = state.history.get(state.history.size() - 1)
-  expect newest.at == state.clock and (newest.event is :cut) == (@bench.presses.cuts > earlier.cuts)
+  expect @newest().at == @saved().clock
+  expect (@newest().event is :cut | :finished_shutdown) == (@bench.presses.cuts > earlier.cuts)
 }
 
 // A boot's time, and a time without progress, have to be what really passed.

@@ -165,6 +165,50 @@ test "after a crash on the way down, a server is watched again once it's healthy
   )
 }
 
+// When the board cut the power to finish a shutdown.
+fn finish_times(lines: Str) -> List<Text> {
+  timeline(lines)
+    .lines()
+    .filter(line => line.contains("left it off"))
+    .map(line => "{line.first_bytes(12).trim()}")
+}
+
+test "each shutdown gets a whole hour" {
+  first = each("1h slow halting 59m; 1h shutdown", "1h hang kernel; 1h tap-button; 1h59m trip")
+  expect finish_times("{first}; 2h tap-button; 2h2m stall halting; 2h2m shutdown")
+    == ["0d 03:02:00"]
+  expect finish_times("1h slow halting 1h1s; 1h shutdown") == ["0d 02:00:00"]
+}
+
+test "finishing a shutdown counts toward the limit, and waits for it with no incident" {
+  lines =
+    [1, 3, 5, 7].map(h => "{h}h stall halting; {h}h shutdown; {h + 1}h30m tap-button").join(";")
+  expect finish_times(lines) == ["0d 02:00:00", "0d 04:00:00", "0d 06:00:00", "1d 02:00:00"]
+  expect played(lines).saved().incidents.count == 0
+}
+
+test "finishing a shutdown waits until a disk check has ended, or been still for an hour" {
+  lines = "1h slow disk-check 2d; 1h reboot; 2h tap-button"
+  expect finish_times("{lines}; 3d end") == ["2d 01:00:51"]
+  expect finish_times("{lines}; 5h hang kernel; 5h board-restart") == ["0d 06:00:01"]
+}
+
+test "finishing a shutdown needs no power-on" {
+  expect finish_times("1h trip; 2h trip; 3h trip; 4h stall halting; 4h shutdown") == ["0d 05:00:00"]
+}
+
+test "a hung reboot isn't taken for the shutdown before it, though the board missed the start" {
+  lines = "1h shutdown; 2h board-off 2h; 2h10m tap-button; 3h stall stopping; 3h reboot"
+  expect_story(lines, [:left_off, :restarted], :hung)
+}
+
+test "a shutdown isn't finished by a board that can't save, nor for a day by one that's damaged" {
+  lines = "1h stall halting; 1h shutdown"
+  expect played("{lines}; 1h59m wear-out").presses == Presses {}
+  expect finish_times("{lines}; 90m corrupt 9; 90m corrupt 265; 90m board-restart")
+    == ["1d 01:30:00"]
+}
+
 test "the owner's shutdown wins over a power-on that the board still owed" {
   bench = played("1h hang services; 1h2m20s board-off 2h; 1h10m tap-button; 1h20m shutdown")
   expect bench.server.status() == :off and bench.presses == Presses { requests: 1 }
