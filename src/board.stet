@@ -199,11 +199,26 @@ pub fn Board.tick(edit self) -> Entry? {
   match entry.event {
     :asked | :powered_on | :power_restored => Wires.tap_power()
     :reset | :chose_spare | :chose_main => Wires.pulse_reset()
-    :cut | :finished_shutdown => Wires.hold_power()
+    :cut => Wires.hold_power()
+    :finished_shutdown => {
+      Wires.hold_power()
+      @confirm_finish(Wires.read())
+    }
     else => {}
   }
 
   entry
+}
+
+// Takes in at once that the cut has worked. The owner may start the server before the board's next
+// reading, and that mustn't look like another restart on the way down.
+fn Board.confirm_finish(edit self, reading: Reading) {
+  if reading.is_on() { return }
+  @watch.observe(reading)
+  if @memory.stance is :finishing {
+    @memory.stance = :left_off
+    @has_stood_down = not storage.save(@memory)
+  }
 }
 
 spec fn is_saved(board: Board) -> Bool {
@@ -422,7 +437,8 @@ spec fn is_charged(earlier: Allowance, later: Allowance, now: Time, is_used: Boo
 fn Board.respond(edit self, previous: Reading?, reading: Reading) -> Entry? {
   is_unusual = @memory.tried.anything() or @memory.image is :spare
   verdict = @watch.verdict(@memory.timings.patience(reading.stage(), is_unusual))
-  if @memory.stance is :left_off | :found_off | :came_back and not reading.is_deliberate() {
+  if @memory.stance is :left_off | :found_off | :came_back | :finishing
+      and not reading.is_deliberate() {
     return @leave_to_owner(previous, reading, verdict is :healthy)
   }
 
@@ -457,7 +473,12 @@ fn Board.leave_to_owner(
     and not last.pressed_by_hand
   match @memory.stance {
     :came_back if not reading.is_on() => @take_stance(:left_off, @entry(:left_off, reading))
-    :came_back if not is_healthy => none
+    :finishing if not reading.is_on() => {
+      @memory.stance = :left_off
+      none
+    }
+    // A board that lost power as it saved a cut may not have made it.
+    :came_back | :finishing if not is_healthy => none
     _ if not reading.is_on() => none
     // A reboot's codes may be part of the same deliberate shutdown.
     :left_off if reading.stage() is :stopping => none
@@ -468,23 +489,30 @@ fn Board.leave_to_owner(
 
 fn Board.time_since_shutdown(self, reading: Reading) -> u16? {
   if not reading.is_on() { return none }
-  if @memory.stance is :left_off and @lingered is some(seconds) { return seconds.saturating_add(1) }
+  has_come_back = @memory.stance is :came_back | :finishing
+
+  // The owner has typed the command again, and that shutdown gets its own hour.
+  if has_come_back and reading.stage() is :halting { return 0 }
+  if (has_come_back or @memory.stance is :left_off) and @lingered is some(seconds) {
+    return seconds.saturating_add(1)
+  }
 
   // A reboot's codes don't begin the hour, since the owner may have started the server unseen.
-  if reading.is_deliberate() { 0 } else { none }
+  if has_come_back or reading.is_deliberate() { 0 } else { none }
 }
 
 fn Board.should_finish_shutdown(self, reading: Reading) -> Bool {
   seconds = @lingered else return false
   is_checking = reading.stage() is :disk_check and @watch.quiet < timings.disk_check_patience
   seconds >= shutdown_time
-    and @memory.stance is :left_off
+    and @memory.stance is :left_off | :came_back | :finishing
     and not is_checking
     and @memory.cuts.has_room(@memory.clock)
 }
 
 fn Board.finish_shutdown(edit self, reading: Reading) -> Entry {
   @memory.cuts = @memory.cuts.spent(@memory.clock)
+  if @memory.stance is :came_back { @memory.stance = :finishing }
   @lingered = none
   @start_over()
   @entry(:finished_shutdown, reading)

@@ -359,6 +359,30 @@ test "a second tap doesn't put off the cut, and the next start is watched" with 
   })
 }
 
+test "a server that restarted instead of switching off is cut too" with scenarios {
+  with_tool(() => {
+    lines = "1h loop main halting; 1h break main kernel; 1h shutdown; 5h end"
+    expect timeline(lines) == """
+       0d 00:00:00  board   Started with a blank memory.
+       0d 01:00:00  event   loop main halting
+       0d 01:00:00  event   break main kernel
+       0d 01:00:00  event   shutdown
+       0d 01:00:00  server  shutting down
+       0d 01:00:00  board   Someone shut the server down on purpose. Left it alone.
+       0d 01:00:08  server  booting the main image
+       0d 01:00:08  board   The server restarted instead of switching off. Left it alone unless it stays up.
+       0d 01:00:39  server  hung
+       0d 02:00:00  board   The server was still on 1h after it was shut down. Cut the power, and left it off.
+       0d 02:00:01  server  off
+       0d 05:00:00  event   end
+
+      The server is off.
+      Shutdown requests: 0. Resets: 0. Power cuts: 1. Power-ons: 0.
+
+      """
+  })
+}
+
 test "a shutdown that takes its whole hour, or ends in health, isn't cut" with scenarios {
   with_tool(() => {
     lines =

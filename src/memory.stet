@@ -59,6 +59,7 @@ pub type Stance =
   | left_off   // a person shut the server down
   | found_off  // the server is off, and the board can't tell why
   | came_back  // a person shut the server down, but it restarted instead of switching off
+  | finishing  // it came back, and the board has saved a cut but hasn't yet seen it go off
 
 pub data Memory {
   // The board has no calendar. This counts the seconds that it has been awake, and goes back to its

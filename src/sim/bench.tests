@@ -152,7 +152,9 @@ test "a deliberate shutdown stands, whatever happens to the board" {
 test "a shutdown stands if the server crashes on the way down, and its restart goes wrong" {
   trouble = each("1h20s trip", "1h20s hang kernel", "1h2m hang services")
   later = each("3h end", "1h3m board-restart")
-  expect played("1h loop main halting; 1h shutdown; {trouble}; {later}").presses == Presses {}
+  bench = played("1h loop main halting; 1h shutdown; {trouble}; {later}")
+  expect bench.presses == Presses { cuts: if trouble == "1h20s trip" { 0 } else { 1 } }
+  expect bench.server.status() == :off
 }
 
 test "after a crash on the way down, a server is watched again once it's healthy or is started" {
@@ -207,6 +209,62 @@ test "a shutdown isn't finished by a board that can't save, nor for a day by one
   expect played("{lines}; 1h59m wear-out").presses == Presses {}
   expect finish_times("{lines}; 90m corrupt 9; 90m corrupt 265; 90m board-restart")
     == ["1d 01:30:00"]
+}
+
+const hangs = "1h stall halting; 1h shutdown"
+const comes_back = "1h loop main halting; 1h break main kernel; 1h shutdown"
+
+test "neither a restart nor a tap puts off the cut, even in its last second" {
+  for lines in [
+    "{comes_back}; 1h30m tap-button",
+    "{comes_back}; 2h tap-button",
+    "1h slow halting 7198s; {comes_back}",
+    "1h loop main stopping; 1h tap-button",
+  ] {
+    expect finish_times(lines) == ["0d 02:00:00"]
+  }
+}
+
+test "a server that came back is cut unless it has had its five minutes of health" {
+  lines = "1h loop main halting; 1h shutdown"
+  expect finish_times("1h slow kernel 3244s; {lines}") == []
+  expect finish_times("1h slow kernel 3245s; {lines}") == ["0d 02:00:00"]
+  expect finish_times("1h slow disk-check 5h; {lines}") == ["0d 06:00:44"]
+}
+
+test "a second shutdown command isn't cut short by the first one's hour" {
+  lines = "1h loop main halting; 1h slow kernel 57m; 1h shutdown; 1h59m repair main"
+  expect finish_times("{lines}; 1h59m55s shutdown") == []
+  expect finish_times("{lines}; 1h59m stall halting; 1h59m55s shutdown") == ["0d 02:59:55"]
+}
+
+test "a server that was cut stays off, whatever happens to the board" {
+  later = each("board-restart", "board-off 1h", "outage 1m", "corrupt 2; 2h1s board-restart")
+  bench = played("{each(hangs, comes_back)}; 2h1s {later}")
+  expect bench.server.status() == :off and bench.presses == Presses { cuts: 1 }
+  expect bench.events().last_items(2) == [:finished_shutdown, :restarted]
+}
+
+test "a server that was cut is watched once it's started, however soon, and even unseen" {
+  start = each("2h1s tap-button", "2h1s board-off 10m; 2h5m tap-button")
+  bench = played("{each(hangs, comes_back)}; 2h break main kernel; {start}")
+  expect bench.server.status() == :running and bench.server.image == :spare
+  expect bench.events().count(event => event is :finished_shutdown) == 1
+}
+
+test "losing power at any write as it finishes a shutdown never has the board revive the server" {
+  set_time_limit(120s)
+  lines = each(hangs, comes_back)
+  var lost_cuts = 0
+  for writes in 0..200 {
+    bench = played("{lines}; 2h brownout {writes}; 4h end")
+    expect bench.server.status() == :off and bench.presses == Presses { cuts: 1 }
+    expect bench.events().count(event => event is :left_off) == 1
+    if bench.events().count(event => event is :finished_shutdown) == 2 { lost_cuts += 1 }
+    if writes == 199 { expect bench.chip.brownouts.size == 1 }  // That's past the last write.
+  }
+
+  expect lost_cuts > 0
 }
 
 test "the owner's shutdown wins over a power-on that the board still owed" {
