@@ -29,7 +29,7 @@
 - A shutdown is deliberate if the server posts a halting code, or someone presses the case's button. If the server is still on an hour after the entry for that, the board cuts the power and leaves it off. That begins no incident, and the server going off makes no entry.
 - A second tap or a restart of the server doesn't begin that hour again. A restart of the board does, from its first reading. The hour is dropped if the server goes off, or the board goes back to watching it.
 - The cut that finishes a shutdown counts toward the limit. It waits, with no entry, until the limit allows a cut, and until a disk check has ended or been still for an hour. Its entry says "1h" however late it comes.
-- Starting the server within a second of it halting looks like a restart on the way down, so the board leaves that boot alone.
+- Starting the server within a second of it halting looks like a restart on the way down, so the board doesn't revive that boot, and the shutdown's hour runs on.
 - A server that loses power with no such sign is switched on 30 seconds after the last sign that it was on.
 - The board doesn't cut the power or ask for a shutdown unless the limit also lets it switch the server on again. Finishing my shutdown needs no power-on.
 - The spare image stays selected until the owner next shuts the server down, or it fails too.

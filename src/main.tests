@@ -442,6 +442,16 @@ test "a board that restarts begins a shutdown's hour again" with scenarios {
   })
 }
 
+test "a shutdown that an earlier program left unfinished gets a whole hour" with scenarios {
+  with_tool(() => {
+    write_file("chip", old_files.came_back())
+    earlier = run_command("incidents chip")
+    expect earlier.stdout.starts_with("Incidents: 1, lasting 6m in all.")
+    expect timeline("0s hang kernel").contains("0d 01:00:01  board   The server was still on 1h")
+    expect run_command("incidents chip") == earlier
+  })
+}
+
 table Concurrent | arguments: Str {
   freeze         | "run freeze -e chip"
   trip           | "run trip -e chip"

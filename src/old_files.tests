@@ -1,4 +1,4 @@
-// EEPROM files that the program wrote with version 1 of the layout.
+// EEPROM files that earlier programs wrote. The first two have version 1 of the layout.
 import codec
 
 fn both_copies(lines: [Text]) -> List<u8> {
@@ -27,5 +27,18 @@ pub fn shut_down() -> List<u8> {
     "0000000000000000000000000000000000000000000000000000000000000000000000000000000000000000",
     "0000000000000000000000000000000000000000000000000000000000000000000000000000000000000000",
     "00000000000000000000000000000000000000000000000000000000000000007ae4b3e6",
+  ])
+}
+
+// From before the board finished shutdowns:
+// `1h trip; 2h loop main halting; 2h break main kernel; 2h shutdown; 5h end`.
+pub fn came_back() -> List<u8> {
+  both_copies([
+    "02000505504600000000000000000000000000000000000000000000ae5f0100130004000c00190000000000",
+    "00000000000001002e0e00000ce00000960f000004e03c00201c00000ef80000281c00001101000000000000",
+    "0000000000000000000000000000000000000000000000000000000000000000000000000000000000000000",
+    "0000000000000000000000000000000000000000000000000000000000000000000000000000000001006801",
+    "00002e0e00000ce0000068010000000000010001000000000000000000000000000000000000000000000000",
+    "00000000000000000000000000000000000000000000000000000000000000004fa5fee7",
   ])
 }

@@ -19,6 +19,8 @@ type Audit {
   typed_shutdown: Bool = false,
   pressed_button: Bool = false,
   shut_down_at: Int = 0,
+  // The readings in a row in which the board has seen it still on since then.
+  lingered_for: Int = 0,
   // Whether it was shut down, or off in an outage, and the board hasn't seen it on since.
   may_stay_off: Bool = false,
   // Whether the board saw it restart while halting, and hasn't seen it off or healthy since.
@@ -55,7 +57,9 @@ fn Audit.newest(self) -> Entry {
 fn Audit.apply(edit self, happening: Happening) {
   was_off = @bench.server.status() is :off
   if not @bench.apply(happening) { return }
-  if not @typed_shutdown and not @pressed_button { @shut_down_at = @bench.now }
+  is_down = was_off or @typed_shutdown or @pressed_button or @has_come_back
+  if happening is :owner(:shutdown | :tap_button) and not is_down { @shut_down_at = @bench.now }
+  if happening is :owner(:shutdown) { @lingered_for = 0 }
   match happening {
     :owner(:shutdown) => @typed_shutdown = true
     :owner(:tap_button | :hold_button) => {
@@ -86,7 +90,7 @@ fn Audit.pass(edit self, seconds: Int) {
     if outcome is not :nothing { @check_incidents() }
     if outcome is :recorded(entry) { @check_account(entry) }
     if @bench.presses != earlier {
-      if @typed_shutdown or @pressed_button {
+      if @newest().event is :finished_shutdown {
         @check_finish(earlier)
       } else {
         @check_wait(status, reading.stage())
@@ -105,6 +109,7 @@ fn Audit.pass(edit self, seconds: Int) {
       @check_timings(entry)
     }
 
+    @check_lingering(reading)
     @bench.advance()
   }
 }
@@ -153,14 +158,27 @@ fn Audit.follow_shutdown(edit self, status: Status, previous: Reading, reading: 
 // All that the board may do to a server that's been shut down is to cut it, after an hour.
 fn Audit.check_finish(self, earlier: Presses) {
   expect @bench.presses == Presses { ..earlier, cuts: earlier.cuts + 1 }
-  expect @newest().event is :finished_shutdown
+  expect @typed_shutdown or @pressed_button or @has_come_back
   expect @bench.now - @shut_down_at >= 3600
+}
+
+// Only a disk check, the limit or a failed save lets a server outlast its shutdown's hour.
+fn Audit.check_lingering(edit self, reading: Reading) {
+  is_shut_down = reading.is_deliberate() or (@typed_shutdown and @has_come_back)
+  is_lingering = is_shut_down and @watched_for > 0 and @bench.server.status() is not :off
+  @lingered_for = if is_lingering { @lingered_for + 1 } else { 0 }
+  if @lingered_for > 3600 and @bench.board is some(running) {
+    still_for = @bench.now - max(@last_check_progress, @wait_began)
+    expect (reading.stage() is :disk_check and still_for <= 3600)
+      or not running.memory.cuts.has_room(running.memory.clock)
+      or running.has_stood_down
+  }
 }
 
 // A remedy has to come after the whole wait in README.md's table, or at the start of a fourth boot.
 fn Audit.check_wait(edit self, status: Status, stage: Stage) {
+  expect not @typed_shutdown and not @pressed_button
   expect @running_for <= 5  // The first heartbeat may take that long.
-  expect @newest().event is not :finished_shutdown
 
   promised = match stage {
     _ if status is :off => 30
@@ -373,6 +391,54 @@ test "the rules hold in random runs of shutdowns that go wrong" {
   }
 
   expect crashes >= 200
+}
+
+// Shuts the server down, in such a way that it hangs or restarts.
+fn Audit.spoil_shutdown(edit self, edit rng: random.Rng) {
+  (owner, stage) = if rng.below(3) == 0 {
+    (Owner.tap_button, Stage.stopping)
+  } else {
+    (Owner.shutdown, Stage.halting)
+  }
+
+  if rng.below(3) == 0 {
+    @apply(:fault(:stall(stage)))
+  } else {
+    later = [Stage.firmware, :kernel, :disk_check, :running][rng.below(4)]
+    @apply(:defect(:both, :restarts(stage)))
+    @apply(
+      :fault(if rng.below(2) == 0 { :stall(later) } else { :slow(later, 3000 + rng.below(3000)) })
+    )
+  }
+
+  @apply(:owner(owner))
+}
+
+test "the rules hold in random runs of shutdowns that outlast their hour" {
+  set_time_limit(120s)
+  var finished = 0, limited_runs = 0
+  for seed in 0..200 {
+    var rng = random.new(seed), audit = Audit {}, has_waited = false
+    audit.pass(10)
+    for _ in 0..8 {
+      audit.spoil_shutdown(edit rng)
+      for _ in 0..2 {
+        audit.pass([rng.below(3), rng.below(4000), 3598 + rng.below(5)][rng.below(3)])
+        if rng.below(2) == 0 { audit.apply(random_happening(edit rng)) }
+      }
+
+      audit.pass(3700)
+      if audit.lingered_for > 3600 and audit.cuts.size >= 3 { has_waited = true }
+      audit.apply(:defect(:both, none))
+      audit.apply(:owner(:tap_button))
+      audit.pass(rng.below(1000))
+    }
+
+    finished += audit.log.count(line => line.entry.event is :finished_shutdown)
+    if has_waited { limited_runs += 1 }
+  }
+
+  expect finished >= 300 and limited_runs >= 50
 }
 
 test "the incidents are right if the board loses power at any write in five of them" {
