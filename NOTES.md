@@ -27,7 +27,7 @@
 - A press counts as made, in the limit and in its incident, even if the board loses power between saving it and making it. A lost reset means that the next remedy is a power cut, and a lost third power-on leaves the server off for up to a day. A lost cut that was to finish a shutdown is made again an hour later.
 - `--eeprom` takes any file of exactly 512 bytes that isn't the board's for a damaged chip, and overwrites it.
 - A shutdown is deliberate if the server posts a halting code, or someone presses the case's button. If the server is still on an hour after the entry for that, the board cuts the power and leaves it off. That begins no incident, and the server going off makes no entry.
-- A second tap or a restart of the server doesn't begin that hour again. A restart of the board does, from its first reading. The hour is dropped if the server goes off, or the board goes back to watching it.
+- A second tap or a restart of the server doesn't begin that hour again. A restart of the board does, from its first reading. The hour is dropped if the board sees the server off, or goes back to watching it. So if a server that restarted on the way down goes off and is started while the board has no power, it has an hour to become healthy.
 - The cut that finishes a shutdown counts toward the limit. It waits, with no entry, until the limit allows a cut, and until a disk check has ended or been still for an hour. Its entry says "1h" however late it comes.
 - Starting the server within a second of it halting looks like a restart on the way down, so the board doesn't revive that boot, and the shutdown's hour runs on.
 - A server that loses power with no such sign is switched on 30 seconds after the last sign that it was on.

@@ -156,10 +156,13 @@ fn Audit.follow_shutdown(edit self, status: Status, previous: Reading, reading: 
 }
 
 // All that the board may do to a server that's been shut down is to cut it, after an hour.
-fn Audit.check_finish(self, earlier: Presses) {
+fn Audit.check_finish(edit self, earlier: Presses) {
   expect @bench.presses == Presses { ..earlier, cuts: earlier.cuts + 1 }
   expect @typed_shutdown or @pressed_button or @has_come_back
   expect @bench.now - @shut_down_at >= 3600
+
+  // It's now as if the shutdown had worked, even if the owner had started the server unseen.
+  @typed_shutdown = true
 }
 
 // Only a disk check, the limit or a failed save lets a server outlast its shutdown's hour.

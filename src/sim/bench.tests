@@ -228,6 +228,8 @@ test "neither a restart nor a tap puts off the cut, even in its last second" {
 test "a server only goes off first if a reading finds it off" {
   expect finish_times("{comes_back}; 90m trip; 90m tap-button") == ["0d 02:00:00"]
   expect finish_times("{comes_back}; 90m trip; 90m1s tap-button") == []
+  expect finish_times("{comes_back}; 80m board-off 20m; 90m trip; 95m tap-button")
+    == ["0d 02:40:01"]
 }
 
 test "a server that came back is cut unless it has had its five minutes of health" {
