@@ -50,7 +50,7 @@ pub fn start() -> (Board, Entry?) {
   claim never allocates
   claim Wires.tap_power never called, Wires.hold_power never called, Wires.pulse_reset never called
   claim result.0.watch.quiet == 0 and result.0.watch.steady == 0 and result.0.watch.boot is none
-  claim result.0.watch.latest is none
+  claim result.0.watch.latest is none and result.0.lingered is none
 
   // A restart keeps all that was saved, so it gives back no power cycles. Nor does damage.
   claim storage.load.calls.size == 1
@@ -140,7 +140,7 @@ pub fn Board.tick(edit self) -> Entry? {
   // It presses one thing at most, and only what `decide` chose and the EEPROM now holds.
   claim Wires.tap_power.calls.size + Wires.hold_power.calls.size + Wires.pulse_reset.calls.size <= 1
   claim before Wires.hold_power() {
-    any Board.decide(board, _) returned some(entry) { entry.event is :cut and is_saved(board) }
+    any Board.decide(board, _) returned some(entry) { cuts_power(entry.event) and is_saved(board) }
   }
 
   claim before Wires.tap_power() {
@@ -152,7 +152,7 @@ pub fn Board.tick(edit self) -> Entry? {
   }
 
   // What it has decided and saved, it does. A change of image is made before the reset.
-  claim Wires.hold_power called == (result?.event is some(:cut))
+  claim Wires.hold_power called == (result is some(entry) and cuts_power(entry.event))
   claim Wires.tap_power called == (result is some(entry) and taps_power(entry.event))
   claim Wires.pulse_reset called == (result is some(entry) and resets(entry.event))
   claim if result is not none { Wires.select called }
@@ -162,21 +162,40 @@ pub fn Board.tick(edit self) -> Entry? {
 
   claim before Wires.pulse_reset() { Wires.select called }
 
-  // Only `decide` changes what the board knows, so its claims hold of the whole second.
+  // Only `decide` changes what the board knows, so its claims hold of the whole second, except that
+  // the board may go on to see that it has finished a shutdown.
   claim Board.decide.calls.size == if old @has_stood_down { 0 } else { 1 }
   claim before Board.decide(board, reading) {
     board == old self and last Wires.read returned sensed and sensed == reading
   }
 
   claim if old @has_stood_down { self == old self and result is none }
-  claim every Board.decide(board, _) returned decision {
-    self == Board { ..board, has_stood_down: @has_stood_down }
-      and result == if @has_stood_down { none } else { decision }
+  claim every Board.decide(_, _) returned decision {
+    result == if @has_stood_down and not (storage.save returned true) { none } else { decision }
+  }
+
+  claim every Board.decide(board, _) returned _ {
+    if finishes(result) and last Wires.read returned reading and not reading.is_on() {
+      self == Board {
+        ..board,
+        memory: left_off(board.memory),
+        watch: @watch,
+        has_stood_down: @has_stood_down,
+      }
+        and @watch.latest == reading
+        and @watch.has_counted(board.watch, reading)
+        and @watch.boot is none
+    } else {
+      self == Board { ..board, has_stood_down: @has_stood_down }
+    }
   }
 
   // It saves nothing else, and only gives up if that fails. The clock is saved every ten minutes.
   claim before storage.save(state) {
-    any Board.decide(board, _) returned _ { state == board.memory }
+    any Board.decide(board, _) returned decision {
+      state == board.memory
+        or (finishes(decision) and Wires.hold_power called and state == left_off(board.memory))
+    }
   }
 
   claim @has_stood_down == (old @has_stood_down or storage.save returned false)
@@ -225,11 +244,19 @@ spec fn is_saved(board: Board) -> Bool {
   last storage.save(state) returned true and state == board.memory
 }
 
+spec fn left_off(state: Memory) -> Memory { Memory { ..state, stance: :left_off } }
+
+spec fn cuts_power(event: Event) -> Bool { event is :cut | :finished_shutdown }
+
 spec fn taps_power(event: Event) -> Bool { event is :asked | :powered_on | :power_restored }
 
 spec fn resets(event: Event) -> Bool { event is :reset | :chose_spare | :chose_main }
 
-spec fn presses(decision: Entry?) -> Bool {
+spec fn presses(decision: Entry?) -> Bool { revives(decision) or finishes(decision) }
+
+spec fn finishes(decision: Entry?) -> Bool { decision?.event is some(:finished_shutdown) }
+
+spec fn revives(decision: Entry?) -> Bool {
   decision is some(entry)
     and (entry.event is :cut or taps_power(entry.event) or resets(entry.event))
 }
@@ -251,10 +278,17 @@ fn Board.decide(edit self, reading: Reading) -> Entry? {
     @memory.incidents == old @memory.incidents
   }
 
-  // A shutdown and new timings each make an entry, so they're saved at once.
+  // A shutdown and new timings each make an entry, so they're saved at once. A server that goes off
+  // because its shutdown was finished makes none.
+  spec is_finished =
+    old @memory.stance is :finishing and not reading.is_on() and not reading.is_deliberate()
+  claim if is_finished or (old @memory.stance is :left_off and not reading.is_on()) {
+    result is none
+  }
+
   claim if result is none {
     @memory.timings == old @memory.timings
-      and (@memory.stance == old @memory.stance or @memory.stance is not (:left_off | :came_back))
+      and (@memory.stance == old @memory.stance or not is_shut_down(@memory.stance) or is_finished)
   }
 
   // Each reading is counted, and only a press starts the counts again.
@@ -266,11 +300,10 @@ fn Board.decide(edit self, reading: Reading) -> Entry? {
 
   // A server that's on gets its whole wait. Then the board acts, unless the limit forbids all
   // that's left to try.
-  spec is_watching =
-    old @memory.stance is not (:left_off | :found_off | :came_back) and not reading.is_deliberate()
+  spec is_watching = not is_left(old @memory.stance) and not reading.is_deliberate()
   spec is_overdue = is_watching and waits.is_overdue(old @memory, old @watch, reading)
-  claim if reading.is_on() and presses(result) { is_overdue }
-  claim if reading.is_on() and is_overdue and not presses(result) {
+  claim if reading.is_on() and revives(result) { is_overdue }
+  claim if reading.is_on() and is_overdue and not revives(result) {
     @memory.stance is :at_limit
       and @memory.tried.reset
       and not (@memory.cuts.has_room(@memory.clock) and @memory.starts.has_room(@memory.clock))
@@ -289,9 +322,9 @@ fn Board.decide(edit self, reading: Reading) -> Entry? {
   claim (result?.event is some(:powered_on | :power_restored))
     == (presses(result) and not reading.is_on())
 
-  // A server is left alone while its heart beats, and never taken down unless it can be started.
+  // No remedy comes while a server's heart beats, or takes it down unless it can be started.
   claim if reading.is_on() and reading.stage() is :running and reading.heartbeat {
-    not presses(result)
+    not revives(result)
   }
 
   claim if result?.event is some(:asked | :cut) { @memory.starts.has_room(@memory.clock) }
@@ -311,7 +344,7 @@ fn Board.decide(edit self, reading: Reading) -> Entry? {
 
   // A deliberate shutdown is never undone, even once the signs of it have gone.
   claim if reading.is_deliberate() or (old @memory.stance is :left_off and not reading.is_on()) {
-    not presses(result) and @memory.stance is :left_off
+    not revives(result) and @memory.stance is :left_off
   }
 
   // Nor is it undone if the server restarts on its way down, unless that ends in health.
@@ -323,32 +356,60 @@ fn Board.decide(edit self, reading: Reading) -> Entry? {
     and reading.is_on()
     and reading.code < 0xF0
   spec is_steady = reading.heartbeat and (old @watch).steady_with(reading) >= 300
-  claim if has_crashed or (old @memory.stance is :came_back and not is_steady) {
-    not presses(result) and @memory.stance is :left_off | :came_back
+  spec had_come_back = old @memory.stance is :came_back | :finishing
+  claim if has_crashed or (had_come_back and not is_steady) {
+    not revives(result) and is_shut_down(@memory.stance)
   }
 
   claim if reading.code == 0 and not reading.is_on() { not presses(result) }
 
   // The board leaves a server for no other reason, and watches it again once it's back on.
-  claim if is_watching and (reading.is_on() or reading.code != 0) {
-    @memory.stance is not (:left_off | :found_off | :came_back)
-  }
+  claim if is_watching and (reading.is_on() or reading.code != 0) { not is_left(@memory.stance) }
 
   claim if not is_watching and not reading.is_deliberate() {
     is_back = reading.is_on() and (reading.code < 0xF0 or old @memory.stance is :found_off)
     @memory.stance == match old @memory.stance {
-      :came_back if not reading.is_on() => :left_off
-      :came_back => if is_steady { :watching } else { :came_back }
-      _ if has_crashed => :came_back
+      :came_back | :finishing if not reading.is_on() => :left_off
+      :came_back | :finishing if is_steady => :watching
+      :came_back | :finishing => if finishes(result) { :finishing } else { old @memory.stance }
+      _ if has_crashed => if finishes(result) { :finishing } else { :came_back }
       else => if is_back { :watching } else { old @memory.stance }
     }
+  }
+
+  // A shutdown's hour begins with its entry, or the board's first reading. It runs while the server
+  // is on, and only the command, given again to a server that came back, begins it anew.
+  spec waited = match old @lingered {
+    _ if not reading.is_on() => none
+    _ if had_come_back and reading.code >= 0xF8 => some(u16(0))
+    some(seconds) if is_shut_down(old @memory.stance) => some(seconds.saturating_add(1))
+    else => if had_come_back or reading.is_deliberate() { some(u16(0)) } else { none }
+  }
+
+  claim @lingered == if finishes(result) { none } else { waited }
+
+  // Then the power is cut, as soon as a disk check and the limit allow.
+  claim finishes(result)
+    == (is_shut_down(@memory.stance)
+      and (waited is some(seconds) and seconds >= 3600)
+      and not (0x60 <= reading.code <= 0xCF and (old @watch).quiet_with(reading) < 3600)
+      and (old @memory.cuts).has_room(@memory.clock))
+
+  // That never strikes a server that the board is watching, or cuts a shutdown short. Nor does it
+  // leave the board owing a power-on, or begin an incident.
+  claim if finishes(result) {
+    reading.is_on()
+      and is_shut_down(old @memory.stance)
+      and (old @lingered is some(seconds) and seconds + 1 >= 3600)
+      and @memory.stance is :left_off | :finishing
+      and @memory.incidents.count == old @memory.incidents.count
   }
 
   // What has been tried is remembered until the server is healthy or its owner shuts it down.
   spec is_healthy = is_watching and is_steady
   claim if reading.is_deliberate() or is_healthy {
     @memory.tried == Tried {}
-  } else if presses(result) {
+  } else if revives(result) {
     @memory.tried != Tried {}
       and @memory.tried.asking == (old @memory.tried.asking or result?.event is some(:asked))
       and @memory.tried.reset == (old @memory.tried.reset or result?.event is some(:reset))
@@ -358,8 +419,10 @@ fn Board.decide(edit self, reading: Reading) -> Entry? {
 
   // An incident ends with five minutes of health or a new shutdown, and with nothing else.
   claim if (old @memory.incidents).open() is not none {
-    is_shut_down = @memory.stance is :left_off and old @memory.stance is not :left_off
-    (@memory.incidents.open() is none) == (is_healthy or is_shut_down)
+    is_new_shutdown = @memory.stance is :left_off
+      and old @memory.stance is not :left_off
+      and not (finishes(result) or is_finished)
+    (@memory.incidents.open() is none) == (is_healthy or is_new_shutdown)
       and (result?.event is some(:recovered)) == is_healthy
   }
 
@@ -406,7 +469,12 @@ fn Board.decide(edit self, reading: Reading) -> Entry? {
   // Each cut and each power-on is within its allowance and is charged to it. Nothing else changes
   // an allowance, and the clock gains one second.
   claim @memory.clock == min(old @memory.clock + 1, allowance.last_time)
-  claim is_charged(old @memory.cuts, @memory.cuts, @memory.clock, result?.event is some(:cut))
+  claim is_charged(
+    old @memory.cuts,
+    @memory.cuts,
+    @memory.clock,
+    result is some(entry) and cuts_power(entry.event),
+  )
   claim is_charged(
     old @memory.starts,
     @memory.starts,
@@ -427,6 +495,10 @@ fn Board.decide(edit self, reading: Reading) -> Entry? {
   @memory.incidents.record(entry, @memory.image)
   entry
 }
+
+spec fn is_shut_down(stance: Stance) -> Bool { stance is :left_off | :came_back | :finishing }
+
+spec fn is_left(stance: Stance) -> Bool { is_shut_down(stance) or stance is :found_off }
 
 spec fn is_between(x: Int, a: Int, b: Int) -> Bool { min(a, b) <= x <= max(a, b) }
 
