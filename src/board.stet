@@ -3,6 +3,7 @@
 // Each decision is an entry in the history. It's saved first, and only then carried out.
 must not panic
 
+import hint
 import ./allowance { Allowance, Time }
 import ./history { Entry, Event }
 import ./limit { Meter }
@@ -183,7 +184,7 @@ pub fn Board.tick(edit self) -> Entry? {
         has_stood_down: @has_stood_down,
       }
         and @watch.latest == reading
-        and @watch.has_counted(board.watch, reading)
+        and @watch.has_started_over()
         and @watch.boot is none
     } else {
       self == Board { ..board, has_stood_down: @has_stood_down }
@@ -232,8 +233,9 @@ pub fn Board.tick(edit self) -> Entry? {
 // Takes in at once that the cut has worked. The owner may start the server before the board's next
 // reading, and that mustn't look like another restart on the way down.
 fn Board.confirm_finish(edit self, reading: Reading) {
+  hint.no_inline()  // This is rare, and inlining it would slow every tick.
   if reading.is_on() { return }
-  @watch.observe(reading)
+  @watch.replace_latest(reading)
   if @memory.stance is :finishing {
     @memory.stance = :left_off
     @has_stood_down = not storage.save(@memory)
@@ -386,7 +388,8 @@ fn Board.decide(edit self, reading: Reading) -> Entry? {
     else => if had_come_back or reading.is_deliberate() { some(u16(0)) } else { none }
   }
 
-  claim @lingered == if finishes(result) { none } else { waited }
+  claim @lingered
+    == if finishes(result) or not is_shut_down(@memory.stance) { none } else { waited }
 
   // Then the power is cut, as soon as a disk check and the limit allow.
   claim finishes(result)
@@ -486,11 +489,17 @@ fn Board.decide(edit self, reading: Reading) -> Entry? {
   if Time.of(@memory.clock + 1) is some(now) { @memory.clock = now }
   previous = @watch.latest
   @watch.observe(reading)
-  @lingered = @time_since_shutdown(reading)
 
   // The response comes first, since there's no cut if it goes back to watching the server.
-  response = @respond(previous, reading)
-  entry = if @should_finish_shutdown(reading) { @finish_shutdown(reading) } else { try response }
+  earlier = @memory.stance
+  var decision = @respond(previous, reading)
+  if @memory.stance is :left_off | :came_back | :finishing and reading.is_on() {
+    decision = @follow_shutdown(earlier, reading) else decision
+  } else {
+    @lingered = none
+  }
+
+  entry = try decision
   @memory.history.add(entry)
   @memory.incidents.record(entry, @memory.image)
   entry
@@ -559,13 +568,13 @@ fn Board.leave_to_owner(
   }
 }
 
-fn Board.time_since_shutdown(self, reading: Reading) -> u16? {
-  if not reading.is_on() { return none }
-  has_come_back = @memory.stance is :came_back | :finishing
+// `earlier` is the stance from before this reading.
+fn Board.time_since_shutdown(self, earlier: Stance, reading: Reading) -> u16? {
+  has_come_back = earlier is :came_back | :finishing
 
   // The owner has typed the command again, and that shutdown gets its own hour.
   if has_come_back and reading.stage() is :halting { return 0 }
-  if (has_come_back or @memory.stance is :left_off) and @lingered is some(seconds) {
+  if (has_come_back or earlier is :left_off) and @lingered is some(seconds) {
     return seconds.saturating_add(1)
   }
 
@@ -576,13 +585,15 @@ fn Board.time_since_shutdown(self, reading: Reading) -> u16? {
 fn Board.should_finish_shutdown(self, reading: Reading) -> Bool {
   seconds = @lingered else return false
   is_checking = reading.stage() is :disk_check and @watch.quiet < timings.disk_check_patience
-  seconds >= shutdown_time
-    and @memory.stance is :left_off | :came_back | :finishing
-    and not is_checking
-    and @memory.cuts.has_room(@memory.clock)
+  seconds >= shutdown_time and not is_checking and @memory.cuts.has_room(@memory.clock)
 }
 
-fn Board.finish_shutdown(edit self, reading: Reading) -> Entry {
+// Counts a second in which a server that was shut down is still on, and returns any cut that's due.
+fn Board.follow_shutdown(edit self, earlier: Stance, reading: Reading) -> Entry? {
+  hint.no_inline()  // This is rare, and inlining it would slow every tick.
+  @lingered = @time_since_shutdown(earlier, reading)
+  if not @should_finish_shutdown(reading) { return none }
+
   @memory.cuts = @memory.cuts.spent(@memory.clock)
   if @memory.stance is :came_back { @memory.stance = :finishing }
   @lingered = none

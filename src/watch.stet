@@ -261,5 +261,8 @@ pub fn Watch.start_over(edit self) {
   @boot = none
 }
 
+// Takes a newer reading from the same second, so no time is counted.
+pub fn Watch.replace_latest(edit self, reading: Reading) { @latest = reading }
+
 // Hands over the boot's timings, so that they're only learned once.
 pub fn Watch.take_boot(edit self) -> Timings? { @boot.take() }
