@@ -45,6 +45,14 @@ A server whose power draw shows work gets 30 minutes more. One that restarts thr
 
 For a stuck server it tries, in order: asking for a shutdown (if it was running), reset, cutting the power, and the other image (unless it's stuck in the firmware). It goes on with the last two while the limit allows, which is three power cuts and three power-ons in any 24 hours.
 
+## A shutdown that never ends
+
+If the server is still on an hour after its owner shut it down, by the command or the button, the board cuts the power and leaves it off. That includes one that restarted instead, unless it has been healthy for five minutes.
+
+    0d 02:00:00  The server was still on 1h after it was shut down. Cut the power, and left it off.
+
+This is no incident, but it's one of the day's three cuts. It waits for that limit, and for a disk check that's showing progress. A board that restarts begins the hour again. Older files still open, but an older program takes a file that holds this entry for damaged.
+
 ## Scenarios
 
 A scenario has a line for each event, in order of time, and `#` begins a comment. A time looks like `90s` or `2d4h30m`, up to `36500d`. A simulated year takes about a second.
@@ -76,10 +84,11 @@ An IMAGE is `main`, `spare` or `both`. A STAGE is `firmware`, `loader`, `kernel`
 **Each second of the firmware,** for any readings:
 
 - The board presses nothing in a second when a disk check shows progress, nor until the check has been still for an hour.
-- It presses nothing while there's a sign of a deliberate shutdown, nor afterward while the server stays off. If it sees the server go straight from halting to booting, it presses nothing until that server has been healthy, or off and on again. It saves all that at once. It never switches on a server whose signs an outage has wiped.
-- Any other server that's off is switched on 30 seconds after the last sign that it was on, if the limit allows. A server is never asked to shut down or cut unless the limit allows a power-on too.
-- A server that's on gets the whole wait in the table above, unless it's starting a fourth boot without having been healthy. When the wait is over, the board presses something unless the limit is reached or it's leaving the server to its owner. It presses nothing on a running server's heartbeat.
-- Until the server is healthy or its owner shuts it down, it chooses asking and a plain reset once each at most, and nothing rougher before that reset. The image only changes as a remedy, or at such a shutdown.
+- Apart from the cut that finishes a shutdown, it presses nothing while there's a sign of a deliberate shutdown, nor afterward while the server stays off. If it sees the server go straight from halting to booting, it presses nothing else until that server has been healthy, or off and on again. It saves all that at once. It never switches on a server whose signs an outage has wiped.
+- It makes that cut exactly when it has seen the server on for an hour since the shutdown, hasn't gone back to watching it, and neither a disk check nor the limit forbids it. The cut begins no incident. Once the board has seen it work, it makes no entry and presses nothing while the server stays off.
+- Any other server that's off is switched on 30 seconds after the last sign that it was on, if the limit allows. As a remedy, a server is never asked to shut down or cut unless the limit allows a power-on too.
+- Before any remedy, a server that's on gets the whole wait in the table above, unless it's starting a fourth boot without having been healthy. When the wait is over, the board presses something unless the limit is reached or it's leaving the server to its owner. It tries no remedy on a running server's heartbeat.
+- Until the server is healthy or its owner shuts it down, it chooses asking and a plain reset once each at most, and no rougher remedy before that reset. The image only changes as a remedy, or at such a shutdown.
 - The timings only change on a heartbeat after five minutes of steady running, with the main image selected, and only toward those of the boot being timed. That boot is forgotten if the server loses power, shuts down, restarts or falls back a stage, or the board presses anything.
 - The board presses at most one thing, and only after it has saved that decision as the newest entry in its history. It carries out each decision that it has saved, and only stops deciding if a save fails. Its clock is saved every 10 minutes.
 - The firmware never panics or uses the heap. No other code uses the wires or writes to the EEPROM.
@@ -105,16 +114,17 @@ An IMAGE is `main`, `spare` or `both`. A STAGE is `firmware`, `loader`, `kernel`
 - A copy that's half written, or damaged in several bytes, could pass its CRC-32 by a chance of about one in four billion. The proofs also take it that the chip keeps a byte that has read back, and that a write harms no other byte.
 - If the board loses power as it saves a decision, the press may count as made though it wasn't. So it can cut the power without having pressed reset, or use up a power-on.
 - A damaged byte is mended by the next save, within 10 minutes. If it's in the second copy and the board loses power during that save, the memory is lost.
-- The board only knows its readings, and the proofs know no more. If it has no power when a server restarts on the way down, or loses its memory afterward, it takes it that the owner started the server. A restart that leaves the code as it was can't be seen, so its time is learned with the boot that follows. A chip whose first copy is spoiled and whose second is all erased looks new.
+- The board only knows its readings, and the proofs know no more. If it has no power when a server restarts on the way down, or loses its memory afterward, it takes it that the owner started the server. So a board that loses its memory after cutting such a server switches it on a day later. A restart that leaves the code as it was can't be seen, so its time is learned with the boot that follows. A chip whose first copy is spoiled and whose second is all erased looks new.
 - The waits are counted by the board, from the last progress, press or restart of its own.
 
 ## What's only tested
 
 - A loss of power at any byte of a save, and again at any byte of the next start, leaves the old memory or the new one. So does one as an older file is carried on, even if it has a spoiled copy.
 - Over whole runs, the saved incidents agree with a plain model that keeps every entry. That's checked in the random runs below, and with a loss of power at each write of five incidents.
+- A loss of power at any write as the board finishes a shutdown still leaves the server off in the end. Once it's off, it stays off through restarts and outages, and is watched when its owner starts it.
 - Clearing does save, and gives way to a run that changed the file meanwhile.
 - The remedies do revive the server, and come in the rest of their order. A good boot is learned.
-- The rules hold against what the simulated server really did, by real time, in 600 random runs that mix every kind of event. They check the wait before each press, the learned timings and the account's times for boots and hangs, and 400 of them that the server comes back.
+- The rules hold against what the simulated server really did, by real time, in 800 random runs that mix every kind of event. They check the wait before each press, that a shutdown is finished on time, the learned timings and the account's times for boots and hangs, and 400 of them that the server comes back.
 - The simulator, whose boots are compared with a model of the table of events, the scenario reader, the command line, which waits the account records, and the wording of the account and of the incidents.
 
 Nothing in the firmware is left to a check at run time. The simulated server holds still while the board reads, saves and presses. On real hardware it could change in between.
