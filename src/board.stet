@@ -3,7 +3,6 @@
 // Each decision is an entry in the history. It's saved first, and only then carried out.
 must not panic
 
-import hint
 import ./allowance { Allowance, Time }
 import ./history { Entry, Event }
 import ./limit { Meter }
@@ -233,7 +232,6 @@ pub fn Board.tick(edit self) -> Entry? {
 // Takes in at once that the cut has worked. The owner may start the server before the board's next
 // reading, and that mustn't look like another restart on the way down.
 fn Board.confirm_finish(edit self, reading: Reading) {
-  hint.no_inline()  // This is rare, and inlining it would slow every tick.
   if reading.is_on() { return }
   @watch.replace_latest(reading)
   if @memory.stance is :finishing {
@@ -590,7 +588,6 @@ fn Board.should_finish_shutdown(self, reading: Reading) -> Bool {
 
 // Counts a second in which a server that was shut down is still on, and returns any cut that's due.
 fn Board.follow_shutdown(edit self, earlier: Stance, reading: Reading) -> Entry? {
-  hint.no_inline()  // This is rare, and inlining it would slow every tick.
   @lingered = @time_since_shutdown(earlier, reading)
   if not @should_finish_shutdown(reading) { return none }
 
