@@ -81,47 +81,54 @@ An IMAGE is `main`, `spare` or `both`. A STAGE is `firmware`, `loader`, `kernel`
 
 ## What's proved
 
+These rules are about what the board has seen and still remembers. "Where the proofs stop" says what it can miss or forget.
+
 **Each second of the firmware,** for any readings:
 
 - The board presses nothing in a second when a disk check shows progress, nor until the check has been still for an hour.
-- Apart from the cut that finishes a shutdown, it presses nothing while there's a sign of a deliberate shutdown, nor afterward while the server stays off. If it sees the server go straight from halting to booting, it presses nothing else until that server has been healthy, or off and on again. It saves all that at once. It never switches on a server whose signs an outage has wiped.
-- It makes that cut exactly when it has seen the server on for an hour since the shutdown, hasn't gone back to watching it, and neither a disk check nor the limit forbids it. The cut begins no incident. Once the board has seen it work, it makes no entry and presses nothing while the server stays off.
-- Any other server that's off is switched on 30 seconds after the last sign that it was on, if the limit allows. As a remedy, a server is never asked to shut down or cut unless the limit allows a power-on too.
-- Before any remedy, a server that's on gets the whole wait in the table above, unless it's starting a fourth boot without having been healthy. When the wait is over, the board presses something unless the limit is reached or it's leaving the server to its owner. It tries no remedy on a running server's heartbeat.
-- Until the server is healthy or its owner shuts it down, it chooses asking and a plain reset once each at most, and no rougher remedy before that reset. The image only changes as a remedy, or at such a shutdown.
+- The board doesn't revive a server that shows a sign of a deliberate shutdown, or that has stayed off since one. It never switches on a server that it finds off after an outage.
+- If it sees a server go straight from its owner's shutdown to booting, it doesn't revive that server until it has been healthy for five minutes, or off and on again.
+- It cuts the power to finish a shutdown exactly when the server has stayed on for the whole hour, the board hasn't gone back to watching it, and neither a disk check nor the limit forbids it. The hour begins again if the board restarts, or if a server that restarted gets a second `shutdown` command.
+- That cut begins no incident. Once the board has seen it work, it makes no entry and presses nothing while the server stays off.
+- A server that's off with no deliberate shutdown or outage to explain it is switched on 30 seconds after the last sign that it was on, if the limit allows. As a remedy, a server is never asked to shut down or cut unless the limit allows a power-on too.
+- Before any remedy, a server that's on gets the whole wait in the table above, unless it's starting a fourth boot without having been healthy. When the wait is over, the board presses something unless the limit is reached or it's leaving the server to its owner. It tries no remedy in a second when a running server's heart beats.
+- Until the server is healthy or its owner shuts it down, the board asks for a shutdown once at most, and tries a plain reset once at most. No rougher remedy comes before that reset. The image only changes as a remedy, or at the owner's shutdown.
 - The timings only change on a heartbeat after five minutes of steady running, with the main image selected, and only toward those of the boot being timed. That boot is forgotten if the server loses power, shuts down, restarts or falls back a stage, or the board presses anything.
-- The board presses at most one thing, and only after it has saved that decision as the newest entry in its history. It carries out each decision that it has saved, and only stops deciding if a save fails. Its clock is saved every 10 minutes.
+- The board presses at most one thing, and only after it has saved that decision as the newest entry in its history. It carries out each decision whose save succeeds, and only stops deciding if a save fails. It saves a shutdown, or a restart on the way down, in the second that it sees it, and its clock every 10 minutes.
 - The firmware never panics or uses the heap. No other code uses the wires or writes to the EEPROM.
 
 **Incidents,** for each entry that the board makes:
 
 - It begins, adds to or ends an incident by the rules in NOTES.md, in the same save as the entry. Nothing else in a second or a start changes the incidents, unless the memory is lost.
 - An open one ends when the board sees five minutes of health, or takes in a new shutdown, and at no other time.
-- Making room for a fifth drops the shortest but for the first, and takes nothing from the totals.
+- Making room for a fifth keeps the first, drops the shortest of the other three, and takes nothing from the totals.
 - Clearing can only save the memory that it loaded, less its finished incidents and their totals. `incidents` writes no file without `--clear`, nor before it has printed the report.
 
-**Saving and restarting:**
+**Saving and restarting,** with two copies of the memory in the EEPROM:
 
-- Every memory reads back as it was encoded. One in the older layout reads back with its latest 16 entries, no incidents and the rest as it was. A save only succeeds if both copies read back, and doesn't touch the second until the first has.
+- Every memory reads back as it was encoded. One in the older layout reads back with its latest 16 entries, no incidents and the rest as it was, though loading it from an older file is only tested. A save only succeeds if both copies read back, and doesn't touch the second until the first has.
 - A load finds the saved memory in a whole first copy, or in a whole second one if the first fails its checksum. One damaged byte loses nothing. One in each copy is noticed, and isn't taken for a new chip.
 - A start presses nothing, keeps all that it loaded, and mends one copy from the other, without writing to the good one, before it saves anything new. A damaged memory counts as having used the whole limit.
 
-**The limit, over a run of any length:** no 24 hours of real time have four cuts or four power-ons, however often the board restarts.
+**The limit, over a run of any length:** the board never makes four cuts or four power-ons in 24 hours of real time, however often it restarts.
 
 ### Where the proofs stop
 
+- It isn't proved that a shutdown is never undone over a whole run, and it can be undone if the server restarts instead of switching off. The board has to see that restart and save it. If it's without power or just starting at that moment, or loses power during that save, it takes it that the owner started the server, and revives it if it hangs. The same goes if it loses its memory later, and if it had cut that server, it switches it on after a day.
+- The proofs end at the simulated chip. Keeping it in the `--eeprom` file is only tested, and happens when a run ends. A run that's interrupted saves nothing, so the next one doesn't count its power cycles.
 - The proof of the limit supposes that the board ticks at most once a second. It also supposes that after the first press, a restart finds either damage or a memory that's no older than the latest press. That follows from the rules on saving, but by an argument in src/limit.stet and not by a proof.
 - A copy that's half written, or damaged in several bytes, could pass its CRC-32 by a chance of about one in four billion. The proofs also take it that the chip keeps a byte that has read back, and that a write harms no other byte.
 - If the board loses power as it saves a decision, the press may count as made though it wasn't. So it can cut the power without having pressed reset, or use up a power-on.
-- A damaged byte is mended by the next save, within 10 minutes. If it's in the second copy and the board loses power during that save, the memory is lost.
-- The board only knows its readings, and the proofs know no more. If it has no power when a server restarts on the way down, or loses its memory afterward, it takes it that the owner started the server. So a board that loses its memory after cutting such a server switches it on a day later. A restart that leaves the code as it was can't be seen, so its time is learned with the boot that follows. A chip whose first copy is spoiled and whose second is all erased looks new.
-- The waits are counted by the board, from the last progress, press or restart of its own.
+- A damaged byte is mended by the next save, within 10 minutes. If it's in the second copy and the board loses power during that save, the memory is lost, with its history, incidents, timings and choice of image.
+- A boot that restarts without changing its code can't be told from a slow one, so the failed attempt's time is learned with the boot that follows.
+- A chip whose first copy is spoiled and whose second is all erased looks new.
+- The board counts each wait in the table from the last progress, its last press or its own restart. So one that keeps restarting may never revive a server, or finish a shutdown.
 
 ## What's only tested
 
 - A loss of power at any byte of a save, and again at any byte of the next start, leaves the old memory or the new one. So does one as an older file is carried on, even if it has a spoiled copy.
 - Over whole runs, the saved incidents agree with a plain model that keeps every entry. That's checked in the random runs below, and with a loss of power at each write of five incidents.
-- A loss of power at any write as the board finishes a shutdown still leaves the server off in the end. Once it's off, it stays off through restarts and outages, and is watched when its owner starts it.
+- A loss of power at any write as the board saves the cut that finishes a shutdown still leaves the server off in the end. Once it's off, it stays off through restarts and outages, and is watched when its owner starts it.
 - Clearing does save, and gives way to a run that changed the file meanwhile.
 - The remedies do revive the server, and come in the rest of their order. A good boot is learned.
 - The rules hold against what the simulated server really did, by real time, in 800 random runs that mix every kind of event. They check the wait before each press, that a shutdown is finished on time, the learned timings and the account's times for boots and hangs, and 400 of them that the server comes back.
