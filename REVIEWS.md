@@ -48,3 +48,40 @@ Saved data is lost or wrong:
 - `--eeprom` overwrites any other file of exactly 512 bytes.
 - A long run that's piped into `head` saves nothing, so the next run doesn't count its power cycles.
 - `1h usual firmware 1s; 1h loop both firmware; 1h reboot; 1h9m repair both`. The failed attempts are learned, so a firmware that takes 1s is usually "8m46s".
+
+## 2027-01-08, second review, at d115142
+
+I found no new bug. The code hasn't changed, so the two above are still open. That review was mostly about shutdowns, so I tried these:
+
+- 4,000 chains of six random runs on one file, with `--clear` or a damaged byte between some of them. `history` and `incidents` matched my own model of the timelines, and the limit held across runs.
+- 8,000 random scenarios with no shutdown, outage or brownout, each ending with one image repaired. Each printed just what the program from before the ticket does. The server recovered and stayed up in all but six, which are the first gap below.
+- A brownout at each write of seven kinds of recovery, and of a tap of the button during one. None changed how the server ended up.
+- 3,000 files with odd fields and a right checksum, and a clock that runs to its end. Nothing panicked.
+- 300 races of `--clear` with two runs. Each command saved its work or exited with 1.
+- By hand: each spelling of the options, odd file names, pipes as files, closed or full output, line endings, overloads, very slow stages, and going to the spare image and back.
+
+### More known gaps, for the owner to decide
+
+Each follows from a rule in README.md or NOTES.md, and I saw each one happen.
+
+A server isn't revived, though it could be:
+- `1h usual running 12m; 1h break main running; 1h reboot; 14d end`. The main image hangs six minutes after each boot, which counts as a recovery. So the board resets it 1,827 times, and never tries the good spare. With `11m` and `loop`, the server boots about 3,000 times, nothing is pressed, and the report is "No incidents."
+- `1h trip; 2h trip; 3h trip; 4h trip; 20h outage 1s; 14d end`. An outage of one second, during the 21-hour wait for the limit, leaves the server off for good. The board had already saved that it was off and waiting.
+- The same four trips, and then a `board-restart` every 9 minutes. The board's clock never gains, so the limit never lifts. Two weeks later the server is still off, and its incident is "Still open after 0s."
+- `1h hang services; 2h hang services; 3h hang services; 4h stall firmware; 4h hang kernel`. It's left hung for 21 hours, though a second reset would revive it, and resets aren't limited.
+- `1h trip; 2h trip; 3h trip; 3h1s brownout 30`. The third power-on is counted but not made, so the server is off for 22 hours.
+
+A server that's only slow is interrupted:
+- `1h usual services 3h; 1h reboot`. Its code rises every 11 minutes, and the board waits 10. It gets four resets and all three cuts, and ends on the spare image.
+- `1h overload 33m`. It's asked to shut down a minute before it would have finished.
+
+The report hides trouble:
+- `1h wear-out; 2h hang kernel; 14d end`. The server is hung for two weeks, and the report is "No incidents." The only sign in `history` is that its clock stopped at 00:50:00.
+- `1h hang kernel; 2h1m corrupt 300; 2h1m brownout 0`. The report is "No incidents.", with no word that the memory was lost.
+
+### Small things that I didn't count as bugs
+
+- `1h overload 20m; 1h15m hang kernel`. The incident's cause is "No heartbeat for 15m32s, and the power draw was flat", though it was flat for only the last 30 seconds.
+- `1h loop main kernel; 1h reboot`. The timeline never says "booting the spare image", and that boot's time is left out.
+- A scenario whose lines end in a bare carriage return is read as one line. If it begins with a comment, it plays no events and exits with 0.
+- Saving replaces the EEPROM file, so another hard link to it keeps the old memory.
