@@ -452,6 +452,76 @@ test "a shutdown that an earlier program left unfinished gets a whole hour" with
   })
 }
 
+test "a brownout as the server restarts on its way down doesn't undo the shutdown" with scenarios {
+  with_tool(() => {
+    lines = "1h loop main halting; 1h break main kernel; 1h shutdown; 1h1s brownout 0; 5h end"
+    expect timeline(lines) == """
+       0d 00:00:00  board   Started with a blank memory.
+       0d 01:00:00  event   loop main halting
+       0d 01:00:00  event   break main kernel
+       0d 01:00:00  event   shutdown
+       0d 01:00:00  server  shutting down
+       0d 01:00:00  board   Someone shut the server down on purpose. Left it alone.
+       0d 01:00:01  event   brownout 0
+       0d 01:00:08  server  booting the main image
+       0d 01:00:08  board   Lost power while saving.
+       0d 01:00:09  board   The board restarted.
+       0d 01:00:10  board   The server restarted instead of switching off. Left it alone unless it stays up.
+       0d 01:00:39  server  hung
+       0d 02:00:10  board   The server was still on 1h after it was shut down. Cut the power, and left it off.
+       0d 02:00:11  server  off
+       0d 05:00:00  event   end
+
+      The server is off.
+      Shutdown requests: 0. Resets: 0. Power cuts: 1. Power-ons: 0.
+
+      """
+  })
+}
+
+test "a start is the owner's only if the board has seen the server off" with scenarios {
+  with_tool(() => {
+    first = "1h shutdown; 1h5s board-off 1h; 1h30m tap-button"
+    lines = "{first}; 3h shutdown; 3h1m board-off 1h; 3h30m tap-button; 3h40m hang kernel; 5h end"
+    expect timeline(lines) == """
+       0d 00:00:00  board   Started with a blank memory.
+       0d 01:00:00  event   shutdown
+       0d 01:00:00  server  shutting down
+       0d 01:00:00  board   Someone shut the server down on purpose. Left it alone.
+       0d 01:00:05  event   board-off 1h
+       0d 01:00:15  server  off
+       0d 01:30:00  event   tap-button
+       0d 01:30:00  server  booting the main image
+       0d 01:31:01  server  running the main image
+       0d 02:00:05  board   The board restarted.
+       0d 02:00:06  board   The server restarted instead of switching off. Left it alone unless it stays up.
+       0d 02:05:10  board   The server was on again. Went back to watching it.
+       0d 03:00:00  event   shutdown
+       0d 03:00:00  server  shutting down
+       0d 03:00:00  board   Someone shut the server down on purpose. Left it alone.
+       0d 03:00:15  server  off
+       0d 03:01:00  event   board-off 1h
+       0d 03:30:00  event   tap-button
+       0d 03:30:00  server  booting the main image
+       0d 03:31:01  server  running the main image
+       0d 03:40:00  event   hang kernel
+       0d 03:40:00  server  hung
+       0d 04:01:00  board   The board restarted.
+       0d 04:01:01  board   The server was on again. Went back to watching it.
+       0d 04:03:01  board   No heartbeat for 2m, and the power draw was flat. Asked the server to shut down.
+       0d 04:05:01  board   No heartbeat for 2m, and the power draw was flat. Pressed reset.
+       0d 04:05:02  server  booting the main image
+       0d 04:06:02  server  running the main image
+       0d 04:11:05  board   The server is healthy again. The boot took 1m.
+       0d 05:00:00  event   end
+
+      The server is running the main image.
+      Shutdown requests: 1. Resets: 1. Power cuts: 0. Power-ons: 0.
+
+      """
+  })
+}
+
 table Concurrent | arguments: Str {
   freeze         | "run freeze -e chip"
   trip           | "run trip -e chip"

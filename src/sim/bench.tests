@@ -225,6 +225,12 @@ test "neither a restart nor a tap puts off the cut, even in its last second" {
   }
 }
 
+test "a board that missed the restart on the way down cuts an hour after its first reading" {
+  expect finish_times("{comes_back}; 1h7s board-restart") == ["0d 02:00:08"]
+  expect finish_times("{comes_back}; 1h8s board-restart") == ["0d 02:00:09"]
+  expect finish_times("{comes_back}; 1h1s board-off 1h") == ["0d 03:00:02"]
+}
+
 test "a server only goes off first if a reading finds it off" {
   expect finish_times("{comes_back}; 90m trip; 90m tap-button") == ["0d 02:00:00"]
   expect finish_times("{comes_back}; 90m trip; 90m1s tap-button") == []
