@@ -23,7 +23,10 @@ type Audit {
   lingered_for: Int = 0,
   // Whether it was shut down, or off in an outage, and the board hasn't seen it on since.
   may_stay_off: Bool = false,
-  // Whether the board saw it restart while halting, and hasn't seen it off or healthy since.
+  // Whether the board has saved a shutdown, and hasn't seen the server off, booting or running
+  // since.
+  is_going_down: Bool = false,
+  // Whether it then found the server booting or running, and hasn't seen it off or healthy since.
   has_come_back: Bool = false,
   watched_for: Int = 0,
   last_check_progress: Int = -3600,
@@ -81,11 +84,16 @@ fn Audit.pass(edit self, seconds: Int) {
     @follow_server(status, reading)
 
     earlier = @bench.presses
-    was_awake = @bench.board is not none
+    clock = @bench.board?.memory.clock
+    was_awake = clock is not none
     outcome = @bench.run_board()
     if not was_awake { @wait_began = @bench.now }
     @watched_for = if was_awake and outcome is not :lost_power { @watched_for + 1 } else { 0 }
-    @follow_shutdown(status, previous, reading)
+    if clock is some(last) and (outcome is not :lost_power or @has_saved_since(last)) {
+      @follow_reading(previous, reading)
+    }
+
+    @follow_shutdown(status, reading)
 
     if outcome is not :nothing { @check_incidents() }
     if outcome is :recorded(entry) { @check_account(entry) }
@@ -102,6 +110,7 @@ fn Audit.pass(edit self, seconds: Int) {
     if outcome is :recorded(entry) {
       // With its memory gone, the board has no sign of a shutdown that ended in a restart.
       if entry.event is :memory_lost {
+        @is_going_down = false
         @has_come_back = false
         if reading.code != 0 and not reading.is_deliberate() { @typed_shutdown = false }
       }
@@ -137,22 +146,33 @@ fn Audit.follow_server(edit self, status: Status, reading: Reading) {
   if reading.is_deliberate() or @up_for >= 240 { @is_second_attempt = false }
 }
 
-fn Audit.follow_shutdown(edit self, status: Status, previous: Reading, reading: Reading) {
+// A save that lost power may have got far enough to count.
+fn Audit.has_saved_since(self, clock: Int) -> Bool {
+  contents = with Eeprom = copy @bench.chip { storage.load() }
+  contents is :saved(state) and state.clock > clock
+}
+
+// Takes in a reading that the board has had, and so mustn't forget when it restarts.
+fn Audit.follow_reading(edit self, previous: Reading, reading: Reading) {
+  if not reading.is_on() {
+    @is_going_down = false
+    @has_come_back = false
+  } else if reading.is_deliberate() {
+    @is_going_down = true
+  } else if @is_going_down and reading.stage() is not :stopping {
+    // A board that sees the button's latch clear knows that the server has been off.
+    @is_going_down = false
+    @has_come_back = not (previous.pressed_by_hand and @watched_for > 1)
+  }
+}
+
+fn Audit.follow_shutdown(edit self, status: Status, reading: Reading) {
   if @watched_for > 0 and status is :booting | :running { @may_stay_off = reading.is_deliberate() }
   if @up_for >= 300 { @typed_shutdown = false }
-  if (@watched_for > 0 and status is :off) or min(@watched_for, @running_for) > 305 {
-    @has_come_back = false
-  }
+  if min(@watched_for, @running_for) > 305 { @has_come_back = false }
 
-  if previous.stage() is :halting and status is :booting and previous.is_on() {
-    // A board that lost power as it saved the crash may still remember it.
-    contents = with Eeprom = copy @bench.chip { storage.load() }
-    is_saved = contents is :saved(state) and state.stance is :came_back
-    @has_come_back = @has_come_back or @watched_for > 1 or is_saved
-  }
-
-  // A board that missed the crash can't tell it from the owner starting the server.
-  if status is :booting and not @has_come_back { @typed_shutdown = false }
+  // A board that missed the whole shutdown can't know of it.
+  if status is :booting and not (@is_going_down or @has_come_back) { @typed_shutdown = false }
 }
 
 // All that the board may do to a server that's been shut down is to cut it, after an hour.
@@ -442,6 +462,30 @@ test "the rules hold in random runs of shutdowns that outlast their hour" {
   }
 
   expect finished >= 300 and limited_runs >= 50
+}
+
+test "no restart or brownout of the board has it undo a shutdown that it has saved" {
+  set_time_limit(120s)
+  var cuts = 0
+  for seed in 0..300 {
+    var rng = random.new(seed), audit = Audit {}
+    audit.pass(10)
+    audit.spoil_shutdown(edit rng)
+    audit.pass(1)
+    for _ in 0..1 + rng.below(6) {
+      length = rng.below([2, 20, 4000][rng.below(3)])
+      audit.apply(if rng.below(2) == 0 { :board_off(length) } else { :brownout(rng.below(50)) })
+      audit.pass(rng.below([3, 10, 4000][rng.below(3)]))
+    }
+
+    audit.pass(36_000)  // Each brownout may make the hour begin again.
+    presses = audit.bench.presses
+    expect presses == Presses { cuts: presses.cuts }
+    expect audit.bench.server.status() == if presses.cuts == 1 { :off } else { :running }
+    cuts += presses.cuts
+  }
+
+  expect cuts >= 200
 }
 
 test "the incidents are right if the board loses power at any write in five of them" {
