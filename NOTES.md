@@ -16,20 +16,23 @@
 8. Neither clearing the incidents nor carrying on from an older file gives back a power cycle, changes the timings or the image, or undoes a shutdown.
 9. A shutdown that finishes within its hour is never cut short.
 10. A server whose power is cut to finish a shutdown stays off until I start it.
+11. While the board remembers my shutdown, no restart or brownout of the board makes it undo that shutdown.
 
 ## Other rules that a user would notice
 - Switching on a server that lost power, or that shut down at the board's request, counts toward the limit. Resets don't.
 - A stuck disk check whose disks keep seeking is waited on forever.
 - A mains outage wipes the signs of a deliberate shutdown, so the board leaves off a server that it then finds off, even if it had switched it off itself, or was waiting for the limit. A server that was on before the outage comes back by itself.
 - If I shut the server down and start it again while the board has no power, and the board next finds it off or showing a reboot's codes, it leaves it alone, with no cut, even if it has tripped or that reboot has hung. That includes a run that begins with `0s trip`, after one that ended in a shutdown. After an outage, only a server that's found off is left.
-- A server that restarts instead of switching off isn't revived, even if it hangs or loses power, and it's cut when its hour is up, even if its heart has begun to beat. Once the board has seen it healthy for five minutes, it revives it again. A board that had no power at the restart, or has lost its memory since, takes it that I started the server.
+- A server that restarts instead of switching off isn't revived, even if it hangs or loses power, and it's cut when its hour is up, even if its heart has begun to beat. Once the board has seen it healthy for five minutes, it revives it again. A board that has lost its memory since takes it that I started the server.
+- If the board restarts after my shutdown without having seen the server off, and finds it booting or running, hung or not, it takes it that the server restarted instead of switching off, even if I started it. The hour runs from that reading. A reboot's codes are waited out first.
+- Once the board has seen the server off, a start is mine, even across restarts. It saves that in the same second, with no entry. A plain shutdown in an older file counts as seen off.
 - A boot has failed unless it ends in five minutes of steady heartbeat. Firmware that keeps restarting on one code looks like slow firmware, so if it then boots, that time is learned.
 - A press counts as made, in the limit and in its incident, even if the board loses power between saving it and making it. A lost reset means that the next remedy is a power cut, and a lost third power-on leaves the server off for up to a day. A lost cut that was to finish a shutdown is made again an hour later.
 - `--eeprom` takes any file of exactly 512 bytes that isn't the board's for a damaged chip, and overwrites it.
 - A shutdown is deliberate if the server posts a halting code, or someone presses the case's button. If the server is still on an hour after the entry for that, the board cuts the power and leaves it off. That begins no incident, and the server going off makes no entry.
 - A second tap or a restart of the server doesn't begin that hour again. A restart of the board does, from its first reading. The hour is dropped if the board sees the server off, or goes back to watching it. So if a server that restarted on the way down goes off and is started while the board has no power, it has an hour to become healthy.
 - The cut that finishes a shutdown counts toward the limit. It waits, with no entry, until the limit allows a cut, and until a disk check has ended or been still for an hour. Its entry says "1h" however late it comes, and takes the place of any other in that second.
-- Starting the server within a second of it halting looks like a restart on the way down, so the board doesn't revive that boot, and the shutdown's hour runs on.
+- Starting the server within a second of it halting looks like a restart on the way down, so the board doesn't revive that boot, and the shutdown's hour runs on. After the case's button it doesn't, if the board is awake to see the button's latch clear.
 - A server that loses power with no such sign is switched on 30 seconds after the last sign that it was on.
 - The board doesn't cut the power or ask for a shutdown unless the limit also lets it switch the server on again. Finishing my shutdown needs no power-on.
 - The spare image stays selected until the owner next shuts the server down, or it fails too.

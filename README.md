@@ -51,7 +51,11 @@ If the server is still on an hour after its owner shut it down, by the command o
 
     0d 02:00:00  The server was still on 1h after it was shut down. Cut the power, and left it off.
 
-This is no incident, but it's one of the day's three cuts. It waits for that limit, and for a disk check that's showing progress. A board that restarts begins the hour again. Older files still open, but an older program takes a file that holds this entry for damaged.
+This is no incident, but it's one of the day's three cuts. It waits for that limit, and for a disk check that's showing progress. A board that restarts begins the hour again.
+
+The board only takes a start for the owner's once it has seen the server off. So if it restarts during a shutdown, and finds the server booting or running, that counts as a restart instead of switching off.
+
+Older files still open, and a plain shutdown in one counts as seen off. An older program may take a newer file for damaged.
 
 ## Scenarios
 
@@ -87,14 +91,14 @@ These rules are about what the board has seen and still remembers. "Where the pr
 
 - The board presses nothing in a second when a disk check shows progress, nor until the check has been still for an hour.
 - The board doesn't revive a server that shows a sign of a deliberate shutdown, or that has stayed off since one. It never switches on a server that it finds off after an outage.
-- If it sees a server go straight from its owner's shutdown to booting, it doesn't revive that server until it has been healthy for five minutes, or off and on again.
+- Once it has seen a shutdown, it doesn't revive that server until it has seen it healthy for five minutes, or off and on again. That holds whatever it has seen since it last restarted. If the case's button was pressed, seeing its latch clear counts as off and on again.
 - It cuts the power to finish a shutdown exactly when the server has stayed on for the whole hour, the board hasn't gone back to watching it, and neither a disk check nor the limit forbids it. The hour begins again if the board restarts, or if a server that restarted gets a second `shutdown` command.
 - That cut begins no incident. Once the board has seen it work, it makes no entry and presses nothing while the server stays off.
 - A server that's off with no deliberate shutdown or outage to explain it is switched on 30 seconds after the last sign that it was on, if the limit allows. As a remedy, a server is never asked to shut down or cut unless the limit allows a power-on too.
 - Before any remedy, a server that's on gets the whole wait in the table above, unless it's starting a fourth boot without having been healthy. When the wait is over, the board presses something unless the limit is reached or it's leaving the server to its owner. It tries no remedy in a second when a running server's heart beats.
 - Until the server is healthy or its owner shuts it down, the board asks for a shutdown once at most, and tries a plain reset once at most. No rougher remedy comes before that reset. The image only changes as a remedy, or at the owner's shutdown.
 - The timings only change on a heartbeat after five minutes of steady running, with the main image selected, and only toward those of the boot being timed. That boot is forgotten if the server loses power, shuts down, restarts or falls back a stage, or the board presses anything.
-- The board presses at most one thing, and only after it has saved that decision as the newest entry in its history. It carries out each decision whose save succeeds, and only stops deciding if a save fails. It saves a shutdown, or a restart on the way down, in the second that it sees it, and its clock every 10 minutes.
+- The board presses at most one thing, and only after it has saved that decision as the newest entry in its history. It carries out each decision whose save succeeds, and only stops deciding if a save fails. It saves a shutdown, a restart on the way down, or the server going off after either, in the second that it sees it, and its clock every 10 minutes.
 - The firmware never panics or uses the heap. No other code uses the wires or writes to the EEPROM.
 
 **Incidents,** for each entry that the board makes:
@@ -114,7 +118,7 @@ These rules are about what the board has seen and still remembers. "Where the pr
 
 ### Where the proofs stop
 
-- It isn't proved that a shutdown is never undone over a whole run, and it can be undone if the server restarts instead of switching off. The board has to see that restart and save it. If it's without power or just starting at that moment, or loses power during that save, it takes it that the owner started the server, and revives it if it hangs. The same goes if it loses its memory later, and if it had cut that server, it switches it on after a day.
+- That a shutdown survives a restart of the board is proved for each second, each save and each start, but only tested over a whole run. The board has to see the shutdown and save it. If the server restarts instead of switching off before that, the board revives it if it hangs. The same goes if it loses its memory later, and if it had cut that server, it switches it on after a day.
 - The proofs end at the simulated chip. Keeping it in the `--eeprom` file is only tested, and happens when a run ends. A run that's interrupted saves nothing, so the next one doesn't count its power cycles.
 - The proof of the limit supposes that the board ticks at most once a second. It also supposes that after the first press, a restart finds either damage or a memory that's no older than the latest press. That follows from the rules on saving, but by an argument in src/limit.stet and not by a proof.
 - A copy that's half written, or damaged in several bytes, could pass its CRC-32 by a chance of about one in four billion. The proofs also take it that the chip keeps a byte that has read back, and that a write harms no other byte.

@@ -190,7 +190,8 @@ pub fn Board.tick(edit self) -> Entry? {
     }
   }
 
-  // It saves nothing else, and only gives up if that fails. The clock is saved every ten minutes.
+  // It saves nothing else, and only gives up if that fails. A new stance is saved at once, even
+  // if it makes no entry, and the clock every ten minutes.
   claim before storage.save(state) {
     any Board.decide(board, _) returned decision {
       state == board.memory
@@ -200,14 +201,17 @@ pub fn Board.tick(edit self) -> Entry? {
 
   claim @has_stood_down == (old @has_stood_down or storage.save returned false)
   claim if not @has_stood_down {
-    is_saved(self) == (result is not none or @memory.clock % 600 == 0)
+    is_saved(self)
+      == (result is not none or @memory.stance != old @memory.stance or @memory.clock % 600 == 0)
   }
 
   claim never uses storage.Eeprom except [storage.save]
 
   if @has_stood_down { return none }
+  earlier = @memory.stance
   decision = @decide(Wires.read())
-  if decision is none and @memory.clock % checkpoint_interval != 0 { return none }
+  has_news = decision is not none or @memory.stance != earlier
+  if not has_news and @memory.clock % checkpoint_interval != 0 { return none }
   if not storage.save(@memory) {
     @has_stood_down = true
     return none
@@ -234,10 +238,8 @@ pub fn Board.tick(edit self) -> Entry? {
 fn Board.confirm_finish(edit self, reading: Reading) {
   if reading.is_on() { return }
   @watch.replace_latest(reading)
-  if @memory.stance is :finishing {
-    @memory.stance = :left_off
-    @has_stood_down = not storage.save(@memory)
-  }
+  @memory.stance = :left_off
+  @has_stood_down = not storage.save(@memory)
 }
 
 spec fn is_saved(board: Board) -> Bool {
@@ -278,17 +280,18 @@ fn Board.decide(edit self, reading: Reading) -> Entry? {
     @memory.incidents == old @memory.incidents
   }
 
-  // A shutdown and new timings each make an entry, so they're saved at once. A server that goes off
-  // because its shutdown was finished makes none.
+  // A shutdown, a restart on the way down and new timings each make an entry. A server that goes
+  // off as it was meant to, or because its shutdown was finished, makes none.
   spec is_finished =
     old @memory.stance is :finishing and not reading.is_on() and not reading.is_deliberate()
-  claim if is_finished or (old @memory.stance is :left_off and not reading.is_on()) {
-    result is none
-  }
-
+  spec was_plain = old @memory.stance is :going_down | :left_off
+  claim if is_finished or (was_plain and not reading.is_on()) { result is none }
   claim if result is none {
     @memory.timings == old @memory.timings
-      and (@memory.stance == old @memory.stance or not is_shut_down(@memory.stance) or is_finished)
+      and (@memory.stance == old @memory.stance
+        or not is_shut_down(@memory.stance)
+        or (was_plain and @memory.stance is :going_down | :left_off)
+        or is_finished)
   }
 
   // Each reading is counted, and only a press starts the counts again.
@@ -343,23 +346,28 @@ fn Board.decide(edit self, reading: Reading) -> Entry? {
   }
 
   // A deliberate shutdown is never undone, even once the signs of it have gone.
-  claim if reading.is_deliberate() or (old @memory.stance is :left_off and not reading.is_on()) {
-    not revives(result) and @memory.stance is :left_off
+  claim if reading.is_deliberate() or (is_shut_down(old @memory.stance) and not reading.is_on()) {
+    not revives(result) and @memory.stance == if reading.is_on() { :going_down } else { :left_off }
   }
 
-  // Nor is it undone if the server restarts on its way down, unless that ends in health.
-  spec has_crashed = old @memory.stance is :left_off
-    and old @watch.latest is some(last)
-    and last.is_on()
-    and last.code >= 0xF8
-    and not last.pressed_by_hand
+  // Nor is it undone while the server stays on, unless that ends in health, or the button's latch
+  // shows that it was off between two readings. A board that has just restarted has seen neither.
+  spec is_steady = reading.heartbeat and (old @watch).steady_with(reading) >= 300
+  spec was_latched = old @watch.latest is some(last) and last.pressed_by_hand
+  claim if is_unfinished(old @memory.stance) and reading.is_on() {
+    not revives(result)
+      and (is_unfinished(@memory.stance)
+        or (@memory.stance is :watching and (is_steady or was_latched)))
+  }
+
+  // One that's found booting or running instead has restarted on its way down.
+  spec had_come_back = old @memory.stance is :came_back | :finishing
+  spec has_crashed = old @memory.stance is :going_down
+    and not was_latched
+    and not reading.is_deliberate()
     and reading.is_on()
     and reading.code < 0xF0
-  spec is_steady = reading.heartbeat and (old @watch).steady_with(reading) >= 300
-  spec had_come_back = old @memory.stance is :came_back | :finishing
-  claim if has_crashed or (had_come_back and not is_steady) {
-    not revives(result) and is_shut_down(@memory.stance)
-  }
+  claim (result?.event is some(:came_back)) == (has_crashed and not finishes(result))
 
   claim if reading.code == 0 and not reading.is_on() { not presses(result) }
 
@@ -369,7 +377,7 @@ fn Board.decide(edit self, reading: Reading) -> Entry? {
   claim if not is_watching and not reading.is_deliberate() {
     is_back = reading.is_on() and (reading.code < 0xF0 or old @memory.stance is :found_off)
     @memory.stance == match old @memory.stance {
-      :came_back | :finishing if not reading.is_on() => :left_off
+      :going_down | :came_back | :finishing if not reading.is_on() => :left_off
       :came_back | :finishing if is_steady => :watching
       :came_back | :finishing => if finishes(result) { :finishing } else { old @memory.stance }
       _ if has_crashed => if finishes(result) { :finishing } else { :came_back }
@@ -382,16 +390,20 @@ fn Board.decide(edit self, reading: Reading) -> Entry? {
   spec waited = match old @lingered {
     _ if not reading.is_on() => none
     _ if had_come_back and reading.code >= 0xF8 => some(u16(0))
-    some(seconds) if is_shut_down(old @memory.stance) => some(seconds.saturating_add(1))
-    else => if had_come_back or reading.is_deliberate() { some(u16(0)) } else { none }
+    some(seconds) if is_unfinished(old @memory.stance) => some(seconds.saturating_add(1))
+    else => if had_come_back or has_crashed or reading.is_deliberate() {
+      some(u16(0))
+    } else {
+      none
+    }
   }
 
   claim @lingered
-    == if finishes(result) or not is_shut_down(@memory.stance) { none } else { waited }
+    == if finishes(result) or not is_unfinished(@memory.stance) { none } else { waited }
 
   // Then the power is cut, as soon as a disk check and the limit allow.
   claim finishes(result)
-    == (is_shut_down(@memory.stance)
+    == (is_unfinished(@memory.stance)
       and (waited is some(seconds) and seconds >= 3600)
       and not (0x60 <= reading.code <= 0xCF and (old @watch).quiet_with(reading) < 3600)
       and (old @memory.cuts).has_room(@memory.clock))
@@ -400,9 +412,9 @@ fn Board.decide(edit self, reading: Reading) -> Entry? {
   // leave the board owing a power-on, or begin an incident.
   claim if finishes(result) {
     reading.is_on()
-      and is_shut_down(old @memory.stance)
+      and is_unfinished(old @memory.stance)
       and (old @lingered is some(seconds) and seconds + 1 >= 3600)
-      and @memory.stance is :left_off | :finishing
+      and @memory.stance is :going_down | :finishing
       and @memory.incidents.count == old @memory.incidents.count
   }
 
@@ -420,8 +432,8 @@ fn Board.decide(edit self, reading: Reading) -> Entry? {
 
   // An incident ends with five minutes of health or a new shutdown, and with nothing else.
   claim if (old @memory.incidents).open() is not none {
-    is_new_shutdown = @memory.stance is :left_off
-      and old @memory.stance is not :left_off
+    is_new_shutdown = @memory.stance is :going_down | :left_off
+      and not was_plain
       and not (finishes(result) or is_finished)
     (@memory.incidents.open() is none) == (is_healthy or is_new_shutdown)
       and (result?.event is some(:recovered)) == is_healthy
@@ -491,7 +503,7 @@ fn Board.decide(edit self, reading: Reading) -> Entry? {
   // The response comes first, since there's no cut if it goes back to watching the server.
   earlier = @memory.stance
   var decision = @respond(previous, reading)
-  if @memory.stance is :left_off | :came_back | :finishing and reading.is_on() {
+  if @memory.stance is :going_down | :came_back | :finishing and reading.is_on() {
     decision = @follow_shutdown(earlier, reading) else decision
   } else {
     @lingered = none
@@ -503,7 +515,10 @@ fn Board.decide(edit self, reading: Reading) -> Entry? {
   entry
 }
 
-spec fn is_shut_down(stance: Stance) -> Bool { stance is :left_off | :came_back | :finishing }
+// The owner has shut the server down, and the board hasn't seen it off since.
+spec fn is_unfinished(stance: Stance) -> Bool { stance is :going_down | :came_back | :finishing }
+
+spec fn is_shut_down(stance: Stance) -> Bool { is_unfinished(stance) or stance is :left_off }
 
 spec fn is_left(stance: Stance) -> Bool { is_shut_down(stance) or stance is :found_off }
 
@@ -516,7 +531,7 @@ spec fn is_charged(earlier: Allowance, later: Allowance, now: Time, is_used: Boo
 fn Board.respond(edit self, previous: Reading?, reading: Reading) -> Entry? {
   is_unusual = @memory.tried.anything() or @memory.image is :spare
   verdict = @watch.verdict(@memory.timings.patience(reading.stage(), is_unusual))
-  if @memory.stance is :left_off | :found_off | :came_back | :finishing
+  if @memory.stance is :going_down | :left_off | :found_off | :came_back | :finishing
       and not reading.is_deliberate() {
     return @leave_to_owner(previous, reading, verdict is :healthy)
   }
@@ -533,7 +548,9 @@ fn Board.respond(edit self, previous: Reading?, reading: Reading) -> Entry? {
       @memory.tried = Tried {}
       @memory.image = :main
       @excused.fill(false)
-      @take_stance(:left_off, @entry(:left_off, reading))
+      is_known = @memory.stance is :going_down | :left_off
+      @memory.stance = if reading.is_on() { :going_down } else { :left_off }
+      if is_known { none } else { @entry(:left_off, reading) }
     }
   }
 }
@@ -545,14 +562,11 @@ fn Board.leave_to_owner(
   reading: Reading,
   is_healthy: Bool,
 ) -> Entry? {
-  // To start the server, the owner has to let it switch off first. That clears the button's latch.
-  was_halting = previous is some(last)
-    and last.is_on()
-    and last.stage() is :halting
-    and not last.pressed_by_hand
+  // The button's latch only clears when the server is started, so it has been off since then.
+  was_latched = previous is some(last) and last.pressed_by_hand
   match @memory.stance {
     :came_back if not reading.is_on() => @take_stance(:left_off, @entry(:left_off, reading))
-    :finishing if not reading.is_on() => {
+    :going_down | :finishing if not reading.is_on() => {
       @memory.stance = :left_off
       none
     }
@@ -560,8 +574,8 @@ fn Board.leave_to_owner(
     :came_back | :finishing if not is_healthy => none
     _ if not reading.is_on() => none
     // A reboot's codes may be part of the same deliberate shutdown.
-    :left_off if reading.stage() is :stopping => none
-    :left_off if was_halting => @take_stance(:came_back, @entry(:came_back, reading))
+    :going_down | :left_off if reading.stage() is :stopping => none
+    :going_down if not was_latched => @take_stance(:came_back, @entry(:came_back, reading))
     else => @take_stance(:watching, @entry(:resumed, reading))
   }
 }
@@ -572,12 +586,12 @@ fn Board.time_since_shutdown(self, earlier: Stance, reading: Reading) -> u16? {
 
   // The owner has typed the command again, and that shutdown gets its own hour.
   if has_come_back and reading.stage() is :halting { return 0 }
-  if (has_come_back or earlier is :left_off) and @lingered is some(seconds) {
+  if (has_come_back or earlier is :going_down) and @lingered is some(seconds) {
     return seconds.saturating_add(1)
   }
 
   // A reboot's codes don't begin the hour, since the owner may have started the server unseen.
-  if has_come_back or reading.is_deliberate() { 0 } else { none }
+  if @memory.stance is :came_back | :finishing or reading.is_deliberate() { 0 } else { none }
 }
 
 fn Board.should_finish_shutdown(self, reading: Reading) -> Bool {

@@ -452,6 +452,15 @@ test "a shutdown that an earlier program left unfinished gets a whole hour" with
   })
 }
 
+test "a plain shutdown in an older file counts as seen off" with scenarios {
+  with_tool(() => {
+    write_file("chip", old_files.shut_down())
+    lines = timeline("0s hang kernel")
+    expect lines.contains("0d 00:00:01  board   The server was on again.")
+    expect lines.contains("The server is running the main image.")
+  })
+}
+
 test "a brownout as the server restarts on its way down doesn't undo the shutdown" with scenarios {
   with_tool(() => {
     lines = "1h loop main halting; 1h break main kernel; 1h shutdown; 1h1s brownout 0; 5h end"

@@ -54,12 +54,13 @@ pub fn Tried.anything(self) -> Bool { self != Tried {} }
 // Stances are saved by their positions, so add new ones at the end.
 pub type Stance =
   | watching
-  | cycling    // the board has tried to take the server down, and means to start it again
-  | at_limit   // it's waiting for the limit on power cycles
-  | left_off   // a person shut the server down
-  | found_off  // the server is off, and the board can't tell why
-  | came_back  // a person shut the server down, but it restarted instead of switching off
-  | finishing  // it came back, and the board has saved a cut but hasn't yet seen it go off
+  | cycling     // the board has tried to take the server down, and means to start it again
+  | at_limit    // it's waiting for the limit on power cycles
+  | left_off    // a person shut the server down, and the board has seen it off
+  | found_off   // the server is off, and the board can't tell why
+  | came_back   // a person shut the server down, but it restarted instead of switching off
+  | finishing   // it came back, and the board has saved a cut but hasn't yet seen it go off
+  | going_down  // a person shut the server down, and the board hasn't yet seen how that ends
 
 pub data Memory {
   // The board has no calendar. This counts the seconds that it has been awake, and goes back to its

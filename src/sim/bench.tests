@@ -231,6 +231,22 @@ test "a board that missed the restart on the way down cuts an hour after its fir
   expect finish_times("{comes_back}; 1h1s board-off 1h") == ["0d 03:00:02"]
 }
 
+test "a board that comes back to a reboot's codes still hasn't seen the shutdown end" {
+  lines =
+    "1h loop main halting; 1h shutdown; 1h1s board-off 2m; 1h2m break main kernel; 1h2m reboot"
+  expect_story(lines, [:left_off, :restarted, :came_back, :finished_shutdown], :off)
+}
+
+test "a shutdown that the board joins midway isn't taken for the one that it saw end" {
+  lines = "1h shutdown; 2h board-off 1h; 2h tap-button; 3h loop main halting; 3h break main kernel"
+  expect finish_times("{lines}; 3h shutdown; 3h8s board-restart") == ["0d 04:00:09"]
+}
+
+test "a board that has seen the server off remembers that from the same second" {
+  lines = "1h {each("shutdown", "tap-button")}; 1h17s board-off 1m; 1h1m tap-button"
+  expect_story(lines, [:left_off, :restarted, :resumed])
+}
+
 test "a server only goes off first if a reading finds it off" {
   expect finish_times("{comes_back}; 90m trip; 90m tap-button") == ["0d 02:00:00"]
   expect finish_times("{comes_back}; 90m trip; 90m1s tap-button") == []
