@@ -531,6 +531,44 @@ test "a start is the owner's only if the board has seen the server off" with sce
   })
 }
 
+test "a server that was cut stays off after the memory is lost" with scenarios {
+  with_tool(() => {
+    back = "1h loop main halting; 1h break main kernel; 1h shutdown"
+    lines = "{back}; 3h corrupt 5; 3h corrupt 300; 3h board-restart; 3d end"
+    expect timeline(lines) == """
+       0d 00:00:00  board   Started with a blank memory.
+       0d 01:00:00  event   loop main halting
+       0d 01:00:00  event   break main kernel
+       0d 01:00:00  event   shutdown
+       0d 01:00:00  server  shutting down
+       0d 01:00:00  board   Someone shut the server down on purpose. Left it alone.
+       0d 01:00:08  server  booting the main image
+       0d 01:00:08  board   The server restarted instead of switching off. Left it alone unless it stays up.
+       0d 01:00:39  server  hung
+       0d 02:00:00  board   The server was still on 1h after it was shut down. Cut the power, and left it off.
+       0d 02:00:01  server  off
+       0d 03:00:00  event   corrupt 5
+       0d 03:00:00  event   corrupt 300
+       0d 03:00:00  event   board-restart
+       0d 03:00:00  board   The board's memory was damaged. No power cycles for 24 hours, to be safe.
+       0d 03:00:01  board   The server was off when the board lost its memory. Left it alone.
+       3d 00:00:00  event   end
+
+      The server is off.
+      Shutdown requests: 0. Resets: 0. Power cuts: 1. Power-ons: 0.
+
+      """
+    expect run_command("incidents chip").stdout == """
+      Incidents: 1, lasting 2d20h59m59s in all.
+
+       0d 00:00:01  The server was off when the board lost its memory. Left it alone.
+                    Shutdown requests: 0. Resets: 0. Power cuts: 0. Power-ons: 0. Image changes: 0.
+                    Still open after 2d20h59m59s.
+
+      """
+  })
+}
+
 table Concurrent | arguments: Str {
   freeze         | "run freeze -e chip"
   trip           | "run trip -e chip"

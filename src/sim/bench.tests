@@ -274,6 +274,11 @@ test "a server that was cut stays off, whatever happens to the board" {
   expect bench.events().last_items(2) == [:finished_shutdown, :restarted]
 }
 
+test "a server that was cut stays off, though one damaged byte and a brownout lose the memory" {
+  bench = played("{comes_back}; 3h1m corrupt 300; 3h1m brownout 0; 3d end")
+  expect bench.server.status() == :off and bench.presses == Presses { cuts: 1 }
+}
+
 test "a server that was cut is watched once it's started, however soon, and even unseen" {
   start = each("2h1s tap-button", "2h1s board-off 10m; 2h5m tap-button")
   bench = played("{each(hangs, comes_back)}; 2h break main kernel; {start}")
