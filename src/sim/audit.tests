@@ -3,7 +3,7 @@ import /src/history { Entry, History }
 import /src/incident_model { Logged }
 import /src/memory { Memory }
 import /src/signals { Reading, Stage, Wires }
-import /src/storage { Eeprom }
+import /src/storage { Contents, Eeprom }
 import /src/timings { Timings }
 import ./bench { Bench, Presses }
 import ./chip { Chip }
@@ -28,6 +28,8 @@ type Audit {
   is_going_down: Bool = false,
   // Whether it then found the server booting or running, and hasn't seen it off or healthy since.
   has_come_back: Bool = false,
+  // Whether the board has lost its memory, and hasn't seen the server on since.
+  is_unseen: Bool = false,
   watched_for: Int = 0,
   last_check_progress: Int = -3600,
   running_for: Int = 0,
@@ -46,9 +48,12 @@ type Audit {
   history: History = History {},
 }
 
+fn Audit.contents(self) -> Contents {
+  with Eeprom = copy @bench.chip { storage.load() }
+}
+
 fn Audit.saved(self) -> Memory {
-  contents = with Eeprom = copy @bench.chip { storage.load() }
-  :saved(state) = contents else panic("nothing was saved")
+  :saved(state) = @contents() else panic("nothing was saved")
   state
 }
 
@@ -86,7 +91,9 @@ fn Audit.pass(edit self, seconds: Int) {
     earlier = @bench.presses
     clock = @bench.board?.memory.clock
     was_awake = clock is not none
+    was_damaged = not was_awake and @contents() is :damaged
     outcome = @bench.run_board()
+    if was_damaged and outcome is not :nothing { @lose_memory() }
     if not was_awake { @wait_began = @bench.now }
     @watched_for = if was_awake and outcome is not :lost_power { @watched_for + 1 } else { 0 }
     if clock is some(last) and (outcome is not :lost_power or @has_saved_since(last)) {
@@ -107,17 +114,7 @@ fn Audit.pass(edit self, seconds: Int) {
       @check_press(earlier, status is not :off and reading.stage() is :disk_check)
     }
 
-    if outcome is :recorded(entry) {
-      // With its memory gone, the board has no sign of a shutdown that ended in a restart.
-      if entry.event is :memory_lost {
-        @is_going_down = false
-        @has_come_back = false
-        if reading.code != 0 and not reading.is_deliberate() { @typed_shutdown = false }
-      }
-
-      @check_timings(entry)
-    }
-
+    if outcome is :recorded(entry) { @check_timings(entry) }
     @check_lingering(reading)
     @bench.advance()
   }
@@ -148,12 +145,23 @@ fn Audit.follow_server(edit self, status: Status, reading: Reading) {
 
 // A save that lost power may have got far enough to count.
 fn Audit.has_saved_since(self, clock: Int) -> Bool {
-  contents = with Eeprom = copy @bench.chip { storage.load() }
-  contents is :saved(state) and state.clock > clock
+  @contents() is :saved(state) and state.clock > clock
+}
+
+fn Audit.lose_memory(edit self) {
+  @is_unseen = true
+  @is_going_down = false
+  @has_come_back = false
 }
 
 // Takes in a reading that the board has had, and so mustn't forget when it restarts.
 fn Audit.follow_reading(edit self, previous: Reading, reading: Reading) {
+  // With its memory gone, the board has no sign of a shutdown that ended in a restart.
+  if @is_unseen and reading.is_on() {
+    @is_unseen = false
+    if not reading.is_deliberate() { @typed_shutdown = false }
+  }
+
   if not reading.is_on() {
     @is_going_down = false
     @has_come_back = false
@@ -229,6 +237,7 @@ fn Audit.boot_wait(self, index: Int) -> Int {
 
 fn Audit.check_press(edit self, earlier: Presses, is_in_check: Bool) {
   now = @bench.now
+  expect not @is_unseen
 
   // A working check's disks seek at least every four seconds.
   if is_in_check { expect now - @last_check_progress >= 3600 - 4 }
@@ -259,8 +268,7 @@ fn Audit.check_account(self, entry: Entry) {
 
 // This reads the chip, since a save that lost power may have got far enough to count.
 fn Audit.check_incidents(edit self) {
-  contents = with Eeprom = copy @bench.chip { storage.load() }
-  :saved(state) = contents else return
+  :saved(state) = @contents() else return
   if state.history != @history {
     entry = state.history.get(state.history.size() - 1)
     if entry.event is :first_start | :memory_lost { @log.clear() }
@@ -299,7 +307,7 @@ fn Audit.check_revival(edit self) {
     or @pressed_button
     or @has_come_back
     or (@bench.chip.is_worn_out and @bench.board?.has_stood_down == true)
-    or (status is :off and @may_stay_off)
+    or (status is :off and (@may_stay_off or @is_unseen))
 
   // Nothing stays open once the server is healthy, or has been shut down.
   is_settled = @running_for > 305 or (status is :off and @previous.is_deliberate())
@@ -486,6 +494,44 @@ test "no restart or brownout of the board has it undo a shutdown that it has sav
   }
 
   expect cuts >= 200
+}
+
+test "a board that has lost its memory switches on no server that it hasn't since seen on" {
+  set_time_limit(120s)
+  var left_off = 0, started = 0
+  for seed in 0..100 {
+    var rng = random.new(seed), audit = Audit {}
+    audit.pass(10)
+    match rng.below(4) {
+      0 => audit.spoil_shutdown(edit rng)
+      1 => audit.apply(:fault(:hang(:services)))
+      else => audit.apply(:fault(:trip))
+    }
+
+    audit.pass([rng.below(30), 130 + rng.below(30), 7200][rng.below(3)])
+    address = rng.below(256)
+    for happening in [Happening.corrupt(address), :corrupt(address + 256), :board_off(0)] {
+      audit.apply(happening)
+    }
+
+    for _ in 0..rng.below(5) {
+      audit.apply(match rng.below(4) {
+        0 => :brownout(rng.below(60))
+        1 => :board_off(rng.below(3))
+        2 => :fault(:trip)
+        else => random_happening(edit rng)
+      })
+
+      audit.pass(rng.below([3, 1000][rng.below(2)]))
+    }
+
+    earlier = audit.starts.size
+    audit.check_revival()
+    if audit.is_unseen { left_off += 1 }
+    if audit.starts.size > earlier { started += 1 }
+  }
+
+  expect left_off >= 30 and started >= 10
 }
 
 test "the incidents are right if the board loses power at any write in five of them" {
