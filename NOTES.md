@@ -3,7 +3,6 @@
 ## Open questions about the spec
 - Should the cut that finishes a shutdown wait for a disk check, and for the limit? The ticket names neither, so rules 1 and 4 win, and the cut comes in the first second that they allow. That can be just as a check ends, when the server might soon have switched off or become healthy.
 - Does a second `shutdown` command, on a server that restarted instead of switching off, get a whole hour? It does if it makes an entry of its own, so that it isn't cut short. A tap of the button never does, even where it repeats the entry.
-- Should a board that has lost its memory leave off any server that it finds off? A server that restarted on the way down and was then cut looks like one that tripped. So if both copies are damaged afterward, it's switched on a day later. Preventing that would leave a tripped server off too.
 
 ## Rules that must always hold
 1. A disk check that is still showing progress is never interrupted.
@@ -17,13 +16,14 @@
 9. A shutdown that finishes within its hour is never cut short.
 10. A server whose power is cut to finish a shutdown stays off until I start it.
 11. While the board remembers my shutdown, no restart or brownout of the board makes it undo that shutdown.
+12. A board that lost its memory never switches on a server that it hasn't since seen on.
 
 ## Other rules that a user would notice
 - Switching on a server that lost power, or that shut down at the board's request, counts toward the limit. Resets don't.
 - A stuck disk check whose disks keep seeking is waited on forever.
 - A mains outage wipes the signs of a deliberate shutdown, so the board leaves off a server that it then finds off, even if it had switched it off itself, or was waiting for the limit. A server that was on before the outage comes back by itself.
 - If I shut the server down and start it again while the board has no power, and the board next finds it off or showing a reboot's codes, it leaves it alone, with no cut, even if it has tripped or that reboot has hung. That includes a run that begins with `0s trip`, after one that ended in a shutdown. After an outage, only a server that's found off is left.
-- A server that restarts instead of switching off isn't revived, even if it hangs or loses power, and it's cut when its hour is up, even if its heart has begun to beat. Once the board has seen it healthy for five minutes, it revives it again. A board that has lost its memory since takes it that I started the server.
+- A server that restarts instead of switching off isn't revived, even if it hangs or loses power, and it's cut when its hour is up, even if its heart has begun to beat. Once the board has seen it healthy for five minutes, it revives it again. A board that has lost its memory since, and finds it on, takes it that I started the server.
 - If the board restarts after my shutdown without having seen the server off, and finds it booting or running, hung or not, it takes it that the server restarted instead of switching off, even if I started it. The hour runs from that reading. A reboot's codes are waited out first.
 - Once the board has seen the server off, a start is mine, even across restarts. It saves that in the same second, with no entry. A plain shutdown in an older file counts as seen off.
 - A boot has failed unless it ends in five minutes of steady heartbeat. Firmware that keeps restarting on one code looks like slow firmware, so if it then boots, that time is learned.
@@ -44,9 +44,10 @@
 - A board that restarts begins its current wait again, so one that restarts every 100 seconds never revives a hung server.
 - The history keeps the latest 16 entries, and restarts in a row share one. A press is recorded before it's made, so one that's followed at once by a restart may not have happened.
 - A board whose memory is damaged in both copies forgets its history, incidents, timings and choice of image, and makes no power cycles for 24 hours.
+- Until that board has seen the server on, it leaves it off, even if it tripped or the board had switched it off, and even across restarts. It makes one entry on finding it off, which is the one for a shutdown or an outage if there are signs of either. A later outage adds none.
 - A board that can't save presses nothing until it restarts and can.
 - The EEPROM file is saved when a run ends, so not if it's interrupted or its output is closed, as by `| head`. If another run or a `--clear` changed it meanwhile, it's left as that one saved it, and this one exits with 1.
-- An incident begins, if none is open, with an entry that records a press, a wait for the limit, or a server found off after an outage. It ends with "The server is healthy again", or with a deliberate shutdown. With one open, five minutes of health always makes that entry, even if the board pressed nothing.
+- An incident begins, if none is open, with an entry that records a press, a wait for the limit, or a server found off after an outage or a loss of memory. It ends with "The server is healthy again", or with a deliberate shutdown. With one open, five minutes of health always makes that entry, even if the board pressed nothing.
 - An incident's length runs from its first entry to its last, by the board's clock. An open one runs to the last saved time, and carries on into the next run.
 - An incident counts the presses recorded in it, including the first. A change of image is a reset too. Each count stops at 255, and from then on reads "at least 255".
 - Four incidents are kept. When a fifth begins, the first stays, and the shortest of the other three goes, the older on a tie. The heading counts every incident and all their time. Its count stops at 65535, and from then on reads "at least 65535".

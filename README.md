@@ -25,7 +25,7 @@ The history keeps only its latest 16 entries, so the board also sums up each inc
                   Shutdown requests: 1. Resets: 1. Power cuts: 0. Power-ons: 0. Image changes: 0.
                   Healthy again after 8m, with the main image selected.
 
-An incident begins with a press, a wait for the limit, or a server found off after an outage. It ends with five minutes of health or a deliberate shutdown. Four are kept: the first, the latest and the two longest between them. The heading counts them all.
+An incident begins with a press, a wait for the limit, or a server found off after an outage or a loss of the board's memory. It ends with five minutes of health or a deliberate shutdown. Four are kept: the first, the latest and the two longest between them. The heading counts them all.
 
 Before a trip, run `incidents FILE --clear`. It prints the report, and then forgets every incident that has finished.
 
@@ -56,6 +56,14 @@ This is no incident, but it's one of the day's three cuts. It waits for that lim
 The board only takes a start for the owner's once it has seen the server off. So if it restarts during a shutdown, and finds the server booting or running, that counts as a restart instead of switching off.
 
 Older files still open, and a plain shutdown in one counts as seen off. An older program may take a newer file for damaged.
+
+## A lost memory
+
+A board whose memory is damaged can't tell a server that tripped from one that it cut for its owner. So it leaves the server off until it has seen it on, which takes someone at the button.
+
+    0d 03:00:01  The server was off when the board lost its memory. Left it alone.
+
+A server that it finds on is watched as usual, with no power cycles for 24 hours.
 
 ## Scenarios
 
@@ -94,7 +102,8 @@ These rules are about what the board has seen and still remembers. "Where the pr
 - Once it has seen a shutdown, it doesn't revive that server until it has seen it healthy for five minutes, or off and on again. That holds whatever it has seen since it last restarted. If the case's button was pressed, seeing its latch clear counts as off and on again.
 - It cuts the power to finish a shutdown exactly when the server has stayed on for the whole hour, the board hasn't gone back to watching it, and neither a disk check nor the limit forbids it. The hour begins again if the board restarts, or if a server that restarted gets a second `shutdown` command.
 - That cut begins no incident. Once the board has seen it work, it makes no entry and presses nothing while the server stays off.
-- A server that's off with no deliberate shutdown or outage to explain it is switched on 30 seconds after the last sign that it was on, if the limit allows. As a remedy, a server is never asked to shut down or cut unless the limit allows a power-on too.
+- A board that has lost its memory presses nothing until it has seen the server on.
+- Any other server that's off with no deliberate shutdown or outage to explain it is switched on 30 seconds after the last sign that it was on, if the limit allows. As a remedy, a server is never asked to shut down or cut unless the limit allows a power-on too.
 - Before any remedy, a server that's on gets the whole wait in the table above, unless it's starting a fourth boot without having been healthy. When the wait is over, the board presses something unless the limit is reached or it's leaving the server to its owner. It tries no remedy in a second when a running server's heart beats.
 - Until the server is healthy or its owner shuts it down, the board asks for a shutdown once at most, and tries a plain reset once at most. No rougher remedy comes before that reset. The image only changes as a remedy, or at the owner's shutdown.
 - The timings only change on a heartbeat after five minutes of steady running, with the main image selected, and only toward those of the boot being timed. That boot is forgotten if the server loses power, shuts down, restarts or falls back a stage, or the board presses anything.
@@ -118,7 +127,8 @@ These rules are about what the board has seen and still remembers. "Where the pr
 
 ### Where the proofs stop
 
-- That a shutdown survives a restart of the board is proved for each second, each save and each start, but only tested over a whole run. The board has to see the shutdown and save it. If the server restarts instead of switching off before that, the board revives it if it hangs. The same goes if it loses its memory later, and if it had cut that server, it switches it on after a day.
+- That a server stays off through restarts of the board, after a shutdown or a lost memory, is proved for each second, each save and each start, but only tested over a whole run.
+- The board has to see a shutdown and save it. If the server restarts instead of switching off before that, the board revives it if it hangs. The same goes if it loses its memory while that server is still on.
 - The proofs end at the simulated chip. Keeping it in the `--eeprom` file is only tested, and happens when a run ends. A run that's interrupted saves nothing, so the next one doesn't count its power cycles.
 - The proof of the limit supposes that the board ticks at most once a second. It also supposes that after the first press, a restart finds either damage or a memory that's no older than the latest press. That follows from the rules on saving, but by an argument in src/limit.stet and not by a proof.
 - A copy that's half written, or damaged in several bytes, could pass its CRC-32 by a chance of about one in four billion. The proofs also take it that the chip keeps a byte that has read back, and that a write harms no other byte.

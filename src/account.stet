@@ -29,6 +29,7 @@ pub fn describe(entry: Entry) -> Text {
     :at_limit => at_limit
     :left_off => "Someone shut the server down on purpose. Left it alone."
     :found_off => "The server was off after an outage, perhaps on purpose. Left it alone."
+    :off_after_loss => "The server was off when the board lost its memory. Left it alone."
     :resumed => "The server was on again. Went back to watching it."
     :came_back => "The server restarted instead of switching off. Left it alone unless it stays up."
     :finished_shutdown => {

@@ -79,6 +79,7 @@ pub fn start() -> (Board, Entry?) {
     :damaged => {
       state.cuts = Allowance.exhausted(state.clock)
       state.starts = Allowance.exhausted(state.clock)
+      state.stance = :unaware
       event = :memory_lost
     }
     :saved(found) => {
@@ -103,7 +104,7 @@ spec fn carries_on(state: Memory, contents: Contents) -> Bool {
   spent = Allowance.exhausted(0)
   (kept, event) = match contents {
     :blank => (Memory {}, Event.first_start)
-    :damaged => (Memory { cuts: spent, starts: spent }, Event.memory_lost)
+    :damaged => (Memory { cuts: spent, starts: spent, stance: :unaware }, Event.memory_lost)
     :saved(found) => (found, Event.restarted)
   }
 
@@ -303,7 +304,8 @@ fn Board.decide(edit self, reading: Reading) -> Entry? {
 
   // A server that's on gets its whole wait. Then the board acts, unless the limit forbids all
   // that's left to try.
-  spec is_watching = not is_left(old @memory.stance) and not reading.is_deliberate()
+  spec is_unseen = old @memory.stance is :unaware and not reading.is_on()
+  spec is_watching = not (is_left(old @memory.stance) or is_unseen or reading.is_deliberate())
   spec is_overdue = is_watching and waits.is_overdue(old @memory, old @watch, reading)
   claim if reading.is_on() and revives(result) { is_overdue }
   claim if reading.is_on() and is_overdue and not revives(result) {
@@ -371,12 +373,23 @@ fn Board.decide(edit self, reading: Reading) -> Entry? {
 
   claim if reading.code == 0 and not reading.is_on() { not presses(result) }
 
+  // A board that has lost its memory leaves a server that it finds off, and goes on leaving it for
+  // as long as it's off. It says why, unless there are signs of a shutdown or an outage.
+  claim if not reading.is_on() and (old @memory.stance is :unaware or is_left(old @memory.stance)) {
+    not presses(result) and is_left(@memory.stance)
+  }
+
+  claim (result?.event is some(:off_after_loss))
+    == (is_unseen and reading.code != 0 and not reading.is_deliberate())
+
   // The board leaves a server for no other reason, and watches it again once it's back on.
+  claim @memory.stance is not :unaware
   claim if is_watching and (reading.is_on() or reading.code != 0) { not is_left(@memory.stance) }
 
   claim if not is_watching and not reading.is_deliberate() {
     is_back = reading.is_on() and (reading.code < 0xF0 or old @memory.stance is :found_off)
     @memory.stance == match old @memory.stance {
+      :unaware => :found_off
       :going_down | :came_back | :finishing if not reading.is_on() => :left_off
       :came_back | :finishing if is_steady => :watching
       :came_back | :finishing => if finishes(result) { :finishing } else { old @memory.stance }
@@ -536,7 +549,12 @@ fn Board.respond(edit self, previous: Reading?, reading: Reading) -> Entry? {
     return @leave_to_owner(previous, reading, verdict is :healthy)
   }
 
+  if @memory.stance is :unaware and reading.is_on() { @memory.stance = :watching }
   match verdict {
+    // A server that was cut to finish a shutdown looks just like one that has tripped.
+    :undecided | :off if @memory.stance is :unaware => {
+      @take_stance(:found_off, @entry(:off_after_loss, reading))
+    }
     :undecided => none
     :healthy => @close_case(reading)
     :slow(symptom) => @excuse(reading, symptom)

@@ -87,8 +87,23 @@ test "a board whose memory is damaged waits a day before it switches anything on
   (started, entry) = start()
   expect entry?.event == :memory_lost
   var board = copy started
-  expect board.see(off(0xE0), allowance.day - 1) == [:at_limit]
+  expect board.see(up, 1) + board.see(off(0xE0), allowance.day - 2) == [:at_limit]
   expect board.see(off(0xE0), 1) == [:power_restored]
+}
+
+test "after a lost memory and a restart, signs of a shutdown or an outage make their own entries" {
+  (reading, events) = each(
+    (off(0xE0), [Event.off_after_loss]),
+    (off(0xFF), [Event.left_off]),
+    (Reading { ..off(0xE0), pressed_by_hand: true }, [Event.left_off]),
+    (off(signals.no_code), [Event.found_off]),
+    (on(0xF8), [Event.left_off]),
+  )
+
+  Eeprom.bytes.fill(0)
+  _ = start()
+  var board = start().0
+  expect board.see(reading, 100) == events[..]
 }
 
 test "when the clock runs out, the limit still holds" {

@@ -27,6 +27,7 @@ pub type Event =
   | resumed
   | came_back
   | finished_shutdown
+  | off_after_loss
 
 pub data Entry {
   at: u32,

@@ -8,7 +8,7 @@ pub data Logged { entry: Entry, image: Image }
 
 const resets: [Event] = [:reset, :chose_spare, :chose_main]
 const power_ons: [Event] = [:powered_on, :power_restored]
-const other_causes: [Event] = [:asked, :cut, :at_limit, :found_off]
+const other_causes: [Event] = [:asked, :cut, :at_limit, :found_off, :off_after_loss]
 
 fn is_cause(line: Logged) -> Bool {
   event = line.entry.event

@@ -123,7 +123,7 @@ pub fn Incidents.without_finished(self) -> Incidents {
 table begins_incident(event: Event) -> Bool {
   :asked or :reset or :cut or :chose_spare or :chose_main => true
   :powered_on or :power_restored                          => true
-  :at_limit or :found_off                                 => true
+  :at_limit or :found_off or :off_after_loss              => true
   :first_start or :restarted or :memory_lost              => false
   :booted or :recovered or :waited                        => false
   :left_off or :resumed or :came_back                     => false
@@ -166,7 +166,10 @@ pub spec fn Incidents.follows(self, earlier: Incidents, entry: Entry, image: Ima
 
   is_press = entry.event is :asked | :reset | :cut | :chose_spare | :chose_main
     or entry.event is :powered_on | :power_restored
-  if not (is_press or entry.event is :at_limit | :found_off) { return self == earlier }
+  if not (is_press or entry.event is :at_limit | :found_off | :off_after_loss) {
+    return self == earlier
+  }
+
   @count == min(earlier.count + 1, 65_535)
     and @finished_time == earlier.finished_time
     and @slots[@size() - 1].follows(Incident { cause: entry }, entry, image)

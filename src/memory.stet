@@ -61,6 +61,7 @@ pub type Stance =
   | came_back   // a person shut the server down, but it restarted instead of switching off
   | finishing   // it came back, and the board has saved a cut but hasn't yet seen it go off
   | going_down  // a person shut the server down, and the board hasn't yet seen how that ends
+  | unaware     // the board has lost its memory, and hasn't yet looked at the server
 
 pub data Memory {
   // The board has no calendar. This counts the seconds that it has been awake, and goes back to its

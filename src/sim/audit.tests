@@ -525,6 +525,7 @@ test "a board that has lost its memory switches on no server that it hasn't sinc
       audit.pass(rng.below([3, 1000][rng.below(2)]))
     }
 
+    audit.apply(:fault(:trip))
     earlier = audit.starts.size
     audit.check_revival()
     if audit.is_unseen { left_off += 1 }

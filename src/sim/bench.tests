@@ -87,6 +87,30 @@ test "a board that loses its memory forgets its incidents" {
   expect played(lines).saved().incidents.count == 0
 }
 
+const memory_loss = "1h corrupt 9; 1h corrupt 265; 1h board-restart"
+
+test "a board that loses its memory leaves even a tripped server off, until it's started" {
+  lines = "1h trip; {memory_loss}; 2d board-restart"
+  expect_story(lines, [:off_after_loss, :restarted], :off)
+  expect_story("{lines}; 3d tap-button; 4d trip", [
+    :off_after_loss,
+    :restarted,
+    :resumed,
+    :recovered,
+    :power_restored,
+    :recovered,
+  ])
+}
+
+test "a board that has lost its memory remembers seeing the server on from the same second" {
+  expect_story("{memory_loss}; 1h2s trip; 1h2s board-restart; 2d end", [
+    :restarted,
+    :at_limit,
+    :power_restored,
+    :recovered,
+  ])
+}
+
 test "a broken or looping image gives way to the spare, until the owner shuts down" {
   lines = "1h {each("break", "loop")} main {each("loader", "services")}; 1h reboot"
   bench = played(lines)
