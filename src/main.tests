@@ -569,6 +569,61 @@ test "a server that was cut stays off after the memory is lost" with scenarios {
   })
 }
 
+test "an image that hangs soon after each boot gives way to the spare" with scenarios {
+  with_tool(() => {
+    lines = "1h usual running 12m; 1h break main running; 1h reboot; 14d end"
+    expect timeline(lines) == """
+       0d 00:00:00  board   Started with a blank memory.
+       0d 01:00:00  event   usual running 12m
+       0d 01:00:00  event   break main running
+       0d 01:00:00  event   reboot
+       0d 01:00:00  server  shutting down
+       0d 01:00:15  server  booting the main image
+       0d 01:01:16  server  running the main image
+       0d 01:06:15  board   The server booted and stayed up. The boot took 1m1s.
+       0d 01:07:17  server  hung
+       0d 01:09:15  board   No heartbeat for 2m, and the power draw was flat. Asked the server to shut down.
+       0d 01:11:15  board   No heartbeat for 2m, and the power draw was flat. Pressed reset.
+       0d 01:11:16  server  booting the main image
+       0d 01:12:16  server  running the main image
+       0d 01:17:15  board   The server is healthy again. The boot took 1m.
+       0d 01:18:17  server  hung
+       0d 01:20:15  board   No heartbeat for 2m, and the power draw was flat. Asked the server to shut down.
+       0d 01:22:15  board   No heartbeat for 2m, and the power draw was flat. Pressed reset.
+       0d 01:22:16  server  booting the main image
+       0d 01:23:16  server  running the main image
+       0d 01:28:15  board   The server is healthy again. The boot took 1m.
+       0d 01:29:17  server  hung
+       0d 01:31:15  board   No heartbeat for 2m, and the power draw was flat. Asked the server to shut down.
+       0d 01:33:15  board   No heartbeat for 2m, and the power draw was flat. Selected the spare image and pressed reset.
+       0d 01:33:16  server  booting the spare image
+       0d 01:34:16  server  running the spare image
+       0d 01:39:15  board   The server is healthy again. The boot took 1m.
+      14d 00:00:00  event   end
+
+      The server is running the spare image.
+      Shutdown requests: 3. Resets: 3. Power cuts: 0. Power-ons: 0.
+
+      """
+    expect run_command("incidents chip").stdout == """
+      Incidents: 3, lasting 24m in all.
+
+       0d 01:09:15  No heartbeat for 2m, and the power draw was flat. Asked the server to shut down.
+                    Shutdown requests: 1. Resets: 1. Power cuts: 0. Power-ons: 0. Image changes: 0.
+                    Healthy again after 8m, with the main image selected.
+
+       0d 01:20:15  No heartbeat for 2m, and the power draw was flat. Asked the server to shut down.
+                    Shutdown requests: 1. Resets: 1. Power cuts: 0. Power-ons: 0. Image changes: 0.
+                    Healthy again after 8m, with the main image selected.
+
+       0d 01:31:15  No heartbeat for 2m, and the power draw was flat. Asked the server to shut down.
+                    Shutdown requests: 1. Resets: 1. Power cuts: 0. Power-ons: 0. Image changes: 1.
+                    Healthy again after 8m, with the spare image selected.
+
+      """
+  })
+}
+
 table Concurrent | arguments: Str {
   freeze         | "run freeze -e chip"
   trip           | "run trip -e chip"
