@@ -41,6 +41,8 @@ type Audit {
   overloaded_for: Int = 0,
   unfinished_boots: Int = 0,
   is_second_attempt: Bool = false,
+  // The resets of a running server that have led to neither lasting health nor another image.
+  futile_resets: Int = 0,
   // The seconds that the latest boot really spent in each stage.
   boot_seconds: [Int; 8] = [0; 8],
   // Every entry that has been saved since the memory was new, and the history when it was read.
@@ -94,7 +96,11 @@ fn Audit.pass(edit self, seconds: Int) {
     was_damaged = not was_awake and @contents() is :damaged
     outcome = @bench.run_board()
     if was_damaged and outcome is not :nothing { @lose_memory() }
-    if not was_awake { @wait_began = @bench.now }
+    if not was_awake {
+      @wait_began = @bench.now
+      @futile_resets = 0
+    }
+
     @watched_for = if was_awake and outcome is not :lost_power { @watched_for + 1 } else { 0 }
     if clock is some(last) and (outcome is not :lost_power or @has_saved_since(last)) {
       @follow_reading(previous, reading)
@@ -109,6 +115,7 @@ fn Audit.pass(edit self, seconds: Int) {
         @check_finish(earlier)
       } else {
         @check_wait(status, reading.stage())
+        @check_persistence(reading.stage())
       }
 
       @check_press(earlier, status is not :off and reading.stage() is :disk_check)
@@ -141,6 +148,7 @@ fn Audit.follow_server(edit self, status: Status, reading: Reading) {
   // The board may count a short gap in the heartbeat as health, so this errs toward a first
   // attempt.
   if reading.is_deliberate() or @up_for >= 240 { @is_second_attempt = false }
+  if reading.is_deliberate() or @up_for >= 1800 { @futile_resets = 0 }
 }
 
 // A save that lost power may have got far enough to count.
@@ -233,6 +241,17 @@ fn Audit.boot_wait(self, index: Int) -> Int {
   usual = @timings.laps[index]
   is_unusual = usual == 0 or @is_second_attempt or @bench.server.image is :spare
   max(3 * usual + 30, if is_unusual { 600 } else { 0 })
+}
+
+// The board doesn't go on resetting an image that keeps losing its heartbeat.
+fn Audit.check_persistence(edit self, stage: Stage) {
+  match @newest().event {
+    :reset if stage is :running => @futile_resets += 1
+    :chose_spare | :chose_main => @futile_resets = 0
+    else => {}
+  }
+
+  expect @futile_resets <= 2
 }
 
 fn Audit.check_press(edit self, earlier: Presses, is_in_check: Bool) {
@@ -554,6 +573,35 @@ test "the incidents are right if the board loses power at any write in five of t
   }
 
   expect 700 < struck < 1000  // The loop reaches past the last write.
+}
+
+test "a server ends up on its good image, unless the other gives it half an hour after each boot" {
+  set_time_limit(120s)
+  for seed in 0..100 {
+    var rng = random.new(seed), audit = Audit {}
+    audit.pass(10)
+
+    // Some runs have used up the day's power-ons.
+    for _ in 0..rng.below(4) {
+      audit.apply(:fault(:trip))
+      audit.pass(500)
+    }
+
+    is_lasting = seed % 4 == 0
+    uptime = if is_lasting { 1805 + rng.below(100) } else { 1 + rng.below(1795) }
+    audit.apply(:fault(:usual(:running, 2 * uptime)))
+    audit.apply(:fault(:usual(:kernel, 1 + rng.below(600))))
+    audit.apply(:defect(:main, :sticks(:running)))
+    audit.apply(:owner(:reboot))
+    audit.pass(20_000)
+    if is_lasting {
+      expect audit.bench.presses.resets > 3
+      expect not audit.log.any(line => line.image is :spare)
+    } else {
+      expect audit.bench.presses.resets <= 3
+      expect audit.bench.server.image == :spare and audit.running_for > 3600
+    }
+  }
 }
 
 test "a server that restarts itself every half hour isn't taken for a loop" {
