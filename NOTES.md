@@ -36,6 +36,7 @@
 - A server that loses power with no such sign is switched on 30 seconds after the last sign that it was on.
 - The board doesn't cut the power or ask for a shutdown unless the limit also lets it switch the server on again. Finishing my shutdown needs no power-on.
 - The spare image stays selected until the owner next shuts the server down, or it fails too.
+- The third plain reset for a lost heartbeat selects the other image too, whether the power draw was flat or showed work. Later remedies follow as after a plain reset. The count begins again after 30 minutes of steady heartbeat, a change of image, my shutdown or a restart of the board. A reboot, a trip, a shutdown that the board asked for and a reset during a boot neither add to it nor clear it.
 - The first good boot sets the timings, and each later one moves them a quarter of the way.
 - A boot isn't learned if it's from the spare image, the board missed its start, its codes fell back to an earlier stage, or a stage took over an hour. A disk check's time is never learned, though the account includes it in the boot's.
 - The board has no calendar. Its clock counts the time that it's awake, and a restart sets it back by up to 10 minutes. So the history's times can lag the timeline's, and the limit can last longer than 24 hours, but never less. After 136 years the clock stops.

@@ -45,6 +45,8 @@ A server whose power draw shows work gets 30 minutes more. One that restarts thr
 
 For a stuck server it tries, in order: asking for a shutdown (if it was running), reset, cutting the power, and the other image (unless it's stuck in the firmware). It goes on with the last two while the limit allows, which is three power cuts and three power-ons in any 24 hours.
 
+An image may also hang soon after each recovery. So the third plain reset for a lost heartbeat selects the other image too. That count begins again after 30 minutes of steady heartbeat, a change of image, the owner's shutdown or a restart of the board.
+
 ## A shutdown that never ends
 
 If the server is still on an hour after its owner shut it down, by the command or the button, the board cuts the power and leaves it off. That includes one that restarted instead, unless it has been healthy for five minutes.
@@ -105,7 +107,7 @@ These rules are about what the board has seen and still remembers. "Where the pr
 - A board that has lost its memory presses nothing until it has seen the server on.
 - Any other server that's off with no deliberate shutdown or outage to explain it is switched on 30 seconds after the last sign that it was on, if the limit allows. As a remedy, a server is never asked to shut down or cut unless the limit allows a power-on too.
 - Before any remedy, a server that's on gets the whole wait in the table above, unless it's starting a fourth boot without having been healthy. When the wait is over, the board presses something unless the limit is reached or it's leaving the server to its owner. It tries no remedy in a second when a running server's heart beats.
-- Until the server is healthy or its owner shuts it down, the board asks for a shutdown once at most, and tries a plain reset once at most. No rougher remedy comes before that reset. The image only changes as a remedy, or at the owner's shutdown.
+- Until the server is healthy or its owner shuts it down, the board asks for a shutdown once at most, and tries a plain reset once at most. No rougher remedy comes before that reset. It selects the other image too exactly when it's the third for a lost heartbeat, by the count above. The image only changes as a remedy, or at the owner's shutdown.
 - The timings only change on a heartbeat after five minutes of steady running, with the main image selected, and only toward those of the boot being timed. That boot is forgotten if the server loses power, shuts down, restarts or falls back a stage, or the board presses anything.
 - The board presses at most one thing, and only after it has saved that decision as the newest entry in its history. It carries out each decision whose save succeeds, and only stops deciding if a save fails. It saves a shutdown, a restart on the way down, or the server going off after either, in the second that it sees it, and its clock every 10 minutes.
 - The firmware never panics or uses the heap. No other code uses the wires or writes to the EEPROM.

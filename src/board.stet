@@ -20,6 +20,11 @@ const checkpoint_interval = 10 * 60
 // The owner's shutdown gets this long to finish by itself.
 const shutdown_time = 60 * 60
 
+// An image gets this many plain resets for a lost heartbeat, unless it stays up for
+// `lasting_health`.
+const max_heartbeat_resets = 2
+const lasting_health = 30 * 60
+
 pub type Board {
   pub readonly memory: Memory,
   watch: Watch = Watch.new(),
@@ -28,6 +33,8 @@ pub type Board {
   // The seconds that the server has stayed on since its owner shut it down. This isn't saved, so a
   // board that restarts begins the hour again.
   lingered: u16? = none,
+  // The plain resets for a lost heartbeat, which outlast a recovery. This isn't saved either.
+  heartbeat_resets: u8 = 0,
   // A board that can't save can't count its power cycles, so it does nothing until it restarts.
   pub readonly has_stood_down: Bool = false,
 }
@@ -50,7 +57,9 @@ pub fn start() -> (Board, Entry?) {
   claim never allocates
   claim Wires.tap_power never called, Wires.hold_power never called, Wires.pulse_reset never called
   claim result.0.watch.quiet == 0 and result.0.watch.steady == 0 and result.0.watch.boot is none
-  claim result.0.watch.latest is none and result.0.lingered is none
+  claim result.0.watch.latest is none
+    and result.0.lingered is none
+    and result.0.heartbeat_resets == 0
 
   // A restart keeps all that was saved, so it gives back no power cycles. Nor does damage.
   claim storage.load.calls.size == 1
@@ -438,7 +447,8 @@ fn Board.decide(edit self, reading: Reading) -> Entry? {
   } else if revives(result) {
     @memory.tried != Tried {}
       and @memory.tried.asking == (old @memory.tried.asking or result?.event is some(:asked))
-      and @memory.tried.reset == (old @memory.tried.reset or result?.event is some(:reset))
+      and @memory.tried.reset
+        == (old @memory.tried.reset or (result is some(entry) and resets(entry.event)))
   } else {
     @memory.tried == old @memory.tried
   }
@@ -452,12 +462,26 @@ fn Board.decide(edit self, reading: Reading) -> Entry? {
       and (result?.event is some(:recovered)) == is_healthy
   }
 
-  // Asking and resetting are each tried once, and nothing rougher comes before a reset.
+  // Asking and resetting are each tried once, and nothing rougher comes before a reset. The third
+  // reset for a lost heartbeat selects the other image too, and leaves the later remedies untried.
+  spec is_third = reading.stage() is :running and old @heartbeat_resets >= 2
   claim match result?.event {
     some(:asked) => reading.stage() is :running and not old @memory.tried.asking
-    some(:reset) => not old @memory.tried.reset
-    some(:cut | :chose_spare | :chose_main) => old @memory.tried.reset
+    some(:reset) => not old @memory.tried.reset and not is_third
+    some(:cut) => old @memory.tried.reset
+    some(:chose_spare | :chose_main) => {
+      old @memory.tried.reset
+        or (is_third and @memory.tried == Tried { ..old @memory.tried, reset: true })
+    }
     else => true
+  }
+
+  // That count begins again with a change of image, a shutdown or 30 minutes of steady heartbeat.
+  spec has_lasted = is_healthy and (old @watch).steady_with(reading) >= 1800
+  claim @heartbeat_resets == match result?.event {
+    some(:reset) if reading.stage() is :running => old @heartbeat_resets + 1
+    some(:chose_spare | :chose_main) => 0
+    else => if reading.is_deliberate() or has_lasted { 0 } else { old @heartbeat_resets }
   }
 
   // The image stays selected until it fails or the owner shuts the server down.
@@ -565,6 +589,7 @@ fn Board.respond(edit self, previous: Reading?, reading: Reading) -> Entry? {
       // The owner may be about to mend things, so the next boot starts afresh.
       @memory.tried = Tried {}
       @memory.image = :main
+      @heartbeat_resets = 0
       @excused.fill(false)
       is_known = @memory.stance is :going_down | :left_off
       @memory.stance = if reading.is_on() { :going_down } else { :left_off }
@@ -653,6 +678,7 @@ fn Board.close_case(edit self, reading: Reading) -> Entry? {
   @memory.tried = Tried {}
   @memory.stance = :watching
   @excused.fill(false)
+  if @watch.steady >= lasting_health { @heartbeat_resets = 0 }
 
   boot = @watch.take_boot() else {
     return if had_trouble { @entry(:recovered, reading) } else { none }
@@ -675,12 +701,18 @@ fn Board.intervene(edit self, reading: Reading, symptom: Symptom) -> Entry? {
   event: Event = match chosen {
     :wait => return @take_stance(:at_limit, @entry(:at_limit, reading, symptom, @watch.quiet))
     :ask => :asked
-    :reset => :reset
+    :reset if reading.stage() is not :running => :reset
+    :reset if @heartbeat_resets < max_heartbeat_resets => {
+      @heartbeat_resets += 1
+      :reset
+    }
     :cut => {
       @memory.cuts = @memory.cuts.spent(now)
       :cut
     }
-    :other_image => {
+    // A reset that changes the image too still only counts as a reset in what has been tried.
+    :reset | :other_image => {
+      @heartbeat_resets = 0
       @memory.image = if @memory.image is :main { :spare } else { :main }
       if @memory.image is :spare { :chose_spare } else { :chose_main }
     }

@@ -120,6 +120,45 @@ test "a broken or looping image gives way to the spare, until the owner shuts do
   expect played("{lines}; 5h repair main; 6h shutdown; 7h tap-button").server.image == :main
 }
 
+const two_resets = "1h hang kernel; 1h20m hang kernel"
+
+// The image after a third hang.
+fn image_after(lines: Str) -> Text {
+  "{played("{two_resets}; {lines} hang kernel; 4h end").server.image.name}"
+}
+
+// The second reset has the server running at 01:24:56.
+test image_after {
+  "1h54m55s"                                => "spare"
+  "1h54m56s"                                => "main"
+  "1h40m overload 1m; 2h"                   => "spare"
+  "1h40m reboot; 2h"                        => "spare"
+  "1h40m trip; 2h"                          => "spare"
+  "1h40m stall kernel; 1h40m reboot; 2h"    => "spare"
+  "1h40m board-restart; 1h50m"              => "main"
+  "1h40m shutdown; 1h41m tap-button; 1h50m" => "main"
+}
+
+test "only resets for a lost heartbeat count toward the other image" {
+  stalls = ["1h", "1h20m", "1h40m"].map(time => "{time} stall kernel; {time} reboot").join(";")
+  bench = played("{stalls}; 2h hang kernel")
+  expect bench.presses.resets == 4 and bench.server.image == :main
+}
+
+test "after the third reset, the count begins again on the other image" {
+  bench = played("1h usual running 12m; 1h break both running; 1h reboot; 2h15m end")
+  changes = bench.events().filter(event => event is :reset | :chose_spare | :chose_main)
+  expect changes.last_items(4) == [:chose_spare, :reset, :reset, :chose_main]
+}
+
+test "the remedies after the third reset follow as after a plain one, even at the limit" {
+  lines = "1h break spare kernel; {two_resets}; 1h40m hang kernel"
+  expect played(lines).events().last_items(5)
+    == [:chose_spare, :cut, :powered_on, :chose_main, :recovered]
+  expect played("1m trip; 10m trip; 20m trip; {lines}").events().last_items(3)
+    == [:chose_spare, :chose_main, :recovered]
+}
+
 test "a hang is caught sooner once the usual timings are known" {
   expect played("1h stall kernel; 1h reboot; 1h10m end").presses.resets == 0
   expect played("1m reboot; 1h stall kernel; 1h reboot; 1h2m end").presses.resets == 1
