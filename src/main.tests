@@ -624,6 +624,59 @@ test "an image that hangs soon after each boot gives way to the spare" with scen
   })
 }
 
+test "a shutdown that waited for a disk check gets to finish by itself" with scenarios {
+  with_tool(() => {
+    lines = "1h slow disk-check 5h; 1h reboot; 1h10m tap-button; 8h end"
+    expect timeline(lines) == """
+       0d 00:00:00  board   Started with a blank memory.
+       0d 01:00:00  event   slow disk-check 5h
+       0d 01:00:00  event   reboot
+       0d 01:00:00  server  shutting down
+       0d 01:00:15  server  booting the main image
+       0d 01:00:51  server  checking its disks
+       0d 01:05:51  board   After 5m, the disk check (code 0x61) was still making progress. Waited.
+       0d 01:10:00  event   tap-button
+       0d 01:10:00  board   Someone shut the server down on purpose. Left it alone.
+       0d 06:00:51  server  booting the main image
+       0d 06:01:16  server  running the main image
+       0d 06:01:17  server  shutting down
+       0d 06:01:32  server  off
+       0d 08:00:00  event   end
+
+      The server is off.
+      Shutdown requests: 0. Resets: 0. Power cuts: 0. Power-ons: 0.
+
+      """
+  })
+}
+
+test "a server that hangs after that disk check is cut ten minutes from its end" with scenarios {
+  with_tool(() => {
+    lines = "1h slow disk-check 5h; 1h stall services; 1h reboot; 1h10m tap-button; 8h end"
+    expect timeline(lines) == """
+       0d 00:00:00  board   Started with a blank memory.
+       0d 01:00:00  event   slow disk-check 5h
+       0d 01:00:00  event   stall services
+       0d 01:00:00  event   reboot
+       0d 01:00:00  server  shutting down
+       0d 01:00:15  server  booting the main image
+       0d 01:00:51  server  checking its disks
+       0d 01:05:51  board   After 5m, the disk check (code 0x61) was still making progress. Waited.
+       0d 01:10:00  event   tap-button
+       0d 01:10:00  board   Someone shut the server down on purpose. Left it alone.
+       0d 06:00:51  server  booting the main image
+       0d 06:01:04  server  hung
+       0d 06:10:51  board   The server was still on 1h after it was shut down. Cut the power, and left it off.
+       0d 06:10:52  server  off
+       0d 08:00:00  event   end
+
+      The server is off.
+      Shutdown requests: 0. Resets: 0. Power cuts: 1. Power-ons: 0.
+
+      """
+  })
+}
+
 table Concurrent | arguments: Str {
   freeze         | "run freeze -e chip"
   trip           | "run trip -e chip"
