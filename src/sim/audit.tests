@@ -8,7 +8,7 @@ import /src/timings { Timings }
 import ./bench { Bench, Presses }
 import ./chip { Chip }
 import ./scenario { Happening, Images }
-import ./server { Hang, Owner, Status }
+import ./server { Hang, Owner, Server, Status }
 
 // Checks the rules in NOTES.md against what the server was really doing, and by real time.
 type Audit {
@@ -489,6 +489,57 @@ test "the rules hold in random runs of shutdowns that outlast their hour" {
   }
 
   expect finished >= 300 and limited_runs >= 50
+}
+
+// The seconds from the start of a shutdown's hour to its cut, worked out by leaving a copy of the
+// server to itself. It's none if the server switches off first.
+fn time_to_cut(take server: Server) -> Int? {
+  var statuses = List<Status>()
+  for _ in 0..30_000 {
+    statuses.push(server.status())
+    server.advance()
+  }
+
+  var time = 3600
+  if statuses[time] is :checking_disks {
+    while statuses[time] is :checking_disks { time += 1 }
+    time += 600
+  }
+
+  while statuses[time] is :checking_disks { time += 1 }
+  if statuses[time] is :off { none } else { time }
+}
+
+test "the disk check that outlasts a shutdown's hour earns ten minutes, and no later one does" {
+  set_time_limit(120s)
+  var spared = 0, late_cuts = 0
+  for seed in 0..300 {
+    var rng = random.new(seed), audit = Audit {}
+    audit.pass(10)
+    check = [1 + rng.below(8000), 3560 + rng.below(8)][rng.below(2)]
+    audit.apply(:fault(:usual(:disk_check, check)))
+    audit.apply(:fault(:usual(:services, [1 + rng.below(1300), 580 + rng.below(8)][rng.below(2)])))
+    if rng.below(2) == 0 { audit.apply(:defect(:both, :restarts(:services))) }
+    audit.apply(:owner(:reboot))
+    audit.pass(15)
+    audit.apply(:owner(:tap_button))
+
+    // A board that restarts begins the hour again, even during those ten minutes.
+    if rng.below(2) == 0 {
+      audit.pass(rng.below(min(time_to_cut(audit.bench.server) else 3600, check + 600)))
+      audit.apply(:board_off(0))
+      audit.pass(1)
+    }
+
+    (began, due) = (audit.bench.now, time_to_cut(audit.bench.server))
+    audit.pass(20_000)
+    expect audit.cuts.first() == due.map(time => began + time)
+    expect audit.bench.server.status() == :off
+    if due is none and check > 3600 { spared += 1 }
+    if due is some(time) and time > 3600 { late_cuts += 1 }
+  }
+
+  expect spared >= 10 and late_cuts >= 50
 }
 
 test "no restart or brownout of the board has it undo a shutdown that it has saved" {
