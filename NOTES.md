@@ -23,7 +23,7 @@
 - A stuck disk check whose disks keep seeking is waited on forever.
 - A mains outage wipes the signs of a deliberate shutdown, so the board leaves off a server that it then finds off, even if it had switched it off itself, or was waiting for the limit. A server that was on before the outage comes back by itself.
 - If I shut the server down and start it again while the board has no power, and the board next finds it off or showing a reboot's codes, it leaves it alone, with no cut, even if it has tripped or that reboot has hung. That includes a run that begins with `0s trip`, after one that ended in a shutdown. After an outage, only a server that's found off is left.
-- A server that restarts instead of switching off isn't revived, even if it hangs or loses power, and it's cut when its hour is up, even if its heart has begun to beat. Once the board has seen it healthy for five minutes, it revives it again. A board that has lost its memory since, and finds it on, takes it that I started the server.
+- A server that restarts instead of switching off isn't revived, even if it hangs or loses power, and it's cut when its time is up, even if its heart has begun to beat. Once the board has seen it healthy for five minutes, it revives it again. A board that has lost its memory since, and finds it on, takes it that I started the server.
 - If the board restarts after my shutdown without having seen the server off, and finds it booting or running, hung or not, it takes it that the server restarted instead of switching off, even if I started it. The hour runs from that reading. A reboot's codes are waited out first.
 - Once the board has seen the server off, a start is mine, even across restarts. It saves that in the same second, with no entry. A plain shutdown in an older file counts as seen off.
 - A boot has failed unless it ends in five minutes of steady heartbeat. Firmware that keeps restarting on one code looks like slow firmware, so if it then boots, that time is learned.
@@ -31,6 +31,7 @@
 - `--eeprom` takes any file of exactly 512 bytes that isn't the board's for a damaged chip, and overwrites it.
 - A shutdown is deliberate if the server posts a halting code, or someone presses the case's button. If the server is still on an hour after the entry for that, the board cuts the power and leaves it off. That begins no incident, and the server going off makes no entry.
 - A second tap or a restart of the server doesn't begin that hour again. A restart of the board does, from its first reading. The hour is dropped if the board sees the server off, or goes back to watching it. So if a server that restarted on the way down goes off and is started while the board has no power, it has an hour to become healthy.
+- If the server is in a disk check when the shutdown's hour is up, it gets 10 more minutes from that check's end, however it ends. Later checks in that shutdown earn no such minutes, unless the hour begins again.
 - The cut that finishes a shutdown counts toward the limit. It waits, with no entry, until the limit allows a cut, and until a disk check has ended or been still for an hour. Its entry says "1h" however late it comes, and takes the place of any other in that second.
 - Starting the server within a second of it halting looks like a restart on the way down, so the board doesn't revive that boot, and the shutdown's hour runs on. After the case's button it doesn't, if the board is awake to see the button's latch clear.
 - A server that loses power with no such sign is switched on 30 seconds after the last sign that it was on.

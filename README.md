@@ -53,7 +53,7 @@ If the server is still on an hour after its owner shut it down, by the command o
 
     0d 02:00:00  The server was still on 1h after it was shut down. Cut the power, and left it off.
 
-This is no incident, but it's one of the day's three cuts. It waits for that limit, and for a disk check that's showing progress. A board that restarts begins the hour again.
+This is no incident, but it's one of the day's three cuts. It waits for that limit, and for a disk check that's showing progress. If the server is in a disk check when the hour is up, it gets 10 more minutes from that check's end. Later checks earn none, so the cut can come in the second that one of them ends. A board that restarts begins the hour again.
 
 The board only takes a start for the owner's once it has seen the server off. So if it restarts during a shutdown, and finds the server booting or running, that counts as a restart instead of switching off.
 
@@ -102,7 +102,7 @@ These rules are about what the board has seen and still remembers. "Where the pr
 - The board presses nothing in a second when a disk check shows progress, nor until the check has been still for an hour.
 - The board doesn't revive a server that shows a sign of a deliberate shutdown, or that has stayed off since one. It never switches on a server that it finds off after an outage.
 - Once it has seen a shutdown, it doesn't revive that server until it has seen it healthy for five minutes, or off and on again. That holds whatever it has seen since it last restarted. If the case's button was pressed, seeing its latch clear counts as off and on again.
-- It cuts the power to finish a shutdown exactly when the server has stayed on for the whole hour, the board hasn't gone back to watching it, and neither a disk check nor the limit forbids it. The hour begins again if the board restarts, or if a server that restarted gets a second `shutdown` command.
+- It cuts the power to finish a shutdown exactly when the server has stayed on for the whole hour, the board hasn't gone back to watching it, and neither a disk check nor the limit forbids it. A check that's running when the hour is up also forbids it for 10 minutes from its end. The hour begins again if the board restarts, or if a server that restarted gets a second `shutdown` command.
 - That cut begins no incident. Once the board has seen it work, it makes no entry and presses nothing while the server stays off.
 - A board that has lost its memory presses nothing until it has seen the server on.
 - Any other server that's off with no deliberate shutdown or outage to explain it is switched on 30 seconds after the last sign that it was on, if the limit allows. As a remedy, a server is never asked to shut down or cut unless the limit allows a power-on too.

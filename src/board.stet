@@ -20,6 +20,14 @@ const checkpoint_interval = 10 * 60
 // The owner's shutdown gets this long to finish by itself.
 const shutdown_time = 60 * 60
 
+// A disk check that's running when that hour is up earns this long from its end.
+const reprieve_time = 10 * 60
+
+type Reprieve =
+  | unearned
+  | checking
+  | ended(u16)  // this many seconds ago
+
 // An image gets this many plain resets for a lost heartbeat, unless it stays up for
 // `lasting_health`.
 const max_heartbeat_resets = 2
@@ -33,6 +41,7 @@ pub type Board {
   // The seconds that the server has stayed on since its owner shut it down. This isn't saved, so a
   // board that restarts begins the hour again.
   lingered: u16? = none,
+  reprieve: Reprieve = :unearned,  // only kept up to date while `lingered` is counting
   // The plain resets for a lost heartbeat, which outlast a recovery. This isn't saved either.
   heartbeat_resets: u8 = 0,
   // A board that can't save can't count its power cycles, so it does nothing until it restarts.
@@ -423,11 +432,31 @@ fn Board.decide(edit self, reading: Reading) -> Entry? {
   claim @lingered
     == if finishes(result) or not is_unfinished(@memory.stance) { none } else { waited }
 
-  // Then the power is cut, as soon as a disk check and the limit allow.
+  // The disk check that's running when the hour is up earns ten minutes from its end. No other
+  // does.
+  spec is_in_check = 0x60 <= reading.code <= 0xCF
+  claim if @lingered is some(seconds) {
+    @reprieve == match old @reprieve {
+      _ if seconds < 3600 => :unearned
+      _ if seconds == 3600 => if is_in_check { :checking } else { :unearned }
+      :unearned => :unearned
+      :checking => if is_in_check { :checking } else { :ended(0) }
+      :ended(since) => :ended(since.saturating_add(1))
+    }
+  }
+
+  spec is_reprieved = waited is some(seconds) and seconds > 3600 and match old @reprieve {
+    :unearned => false
+    :checking => not is_in_check
+    :ended(since) => since + 1 < 600
+  }
+
+  // Then the power is cut, as soon as those minutes, a disk check and the limit allow.
   claim finishes(result)
     == (is_unfinished(@memory.stance)
       and (waited is some(seconds) and seconds >= 3600)
-      and not (0x60 <= reading.code <= 0xCF and (old @watch).quiet_with(reading) < 3600)
+      and not is_reprieved
+      and not (is_in_check and (old @watch).quiet_with(reading) < 3600)
       and (old @memory.cuts).has_room(@memory.clock))
 
   // That never strikes a server that the board is watching, or cuts a shutdown short. Nor does it
@@ -637,8 +666,21 @@ fn Board.time_since_shutdown(self, earlier: Stance, reading: Reading) -> u16? {
   if @memory.stance is :came_back | :finishing or reading.is_deliberate() { 0 } else { none }
 }
 
+fn Board.reprieve_with(self, reading: Reading) -> Reprieve {
+  seconds = @lingered else return :unearned
+  is_in_check = reading.stage() is :disk_check
+  match @reprieve {
+    _ if seconds == shutdown_time and is_in_check => :checking
+    _ if seconds <= shutdown_time => :unearned
+    :checking if not is_in_check => :ended(0)
+    :ended(since) => :ended(since.saturating_add(1))
+    else => @reprieve
+  }
+}
+
 fn Board.should_finish_shutdown(self, reading: Reading) -> Bool {
   seconds = @lingered else return false
+  if @reprieve is :ended(since) and since < reprieve_time { return false }
   is_checking = reading.stage() is :disk_check and @watch.quiet < timings.disk_check_patience
   seconds >= shutdown_time and not is_checking and @memory.cuts.has_room(@memory.clock)
 }
@@ -646,6 +688,7 @@ fn Board.should_finish_shutdown(self, reading: Reading) -> Bool {
 // Counts a second in which a server that was shut down is still on, and returns any cut that's due.
 fn Board.follow_shutdown(edit self, earlier: Stance, reading: Reading) -> Entry? {
   @lingered = @time_since_shutdown(earlier, reading)
+  @reprieve = @reprieve_with(reading)
   if not @should_finish_shutdown(reading) { return none }
 
   @memory.cuts = @memory.cuts.spent(@memory.clock)

@@ -32,6 +32,7 @@ type Audit {
   is_unseen: Bool = false,
   watched_for: Int = 0,
   last_check_progress: Int = -3600,
+  last_in_check: Int = -3600,
   running_for: Int = 0,
   up_for: Int = 0,
   timings: Timings = Timings {},
@@ -133,6 +134,7 @@ fn Audit.follow_server(edit self, status: Status, reading: Reading) {
   @up_for = if status is :running | :overloaded { @up_for + 1 } else { 0 }
   @overloaded_for = if status is :overloaded { @overloaded_for + 1 } else { 0 }
   if status is :checking_disks { @last_check_progress = @bench.now }
+  if reading.stage() is :disk_check { @last_in_check = @bench.now }
 
   previous = replace(edit @previous, reading)
   has_switched = reading.is_on() != previous.is_on()
@@ -201,7 +203,8 @@ fn Audit.check_finish(edit self, earlier: Presses) {
   @typed_shutdown = true
 }
 
-// Only a disk check, the limit or a failed save lets a server outlast its shutdown's hour.
+// Only a disk check and the ten minutes after it, the limit or a failed save lets a server outlast
+// its shutdown's hour.
 fn Audit.check_lingering(edit self, reading: Reading) {
   is_shut_down = reading.is_deliberate() or (@typed_shutdown and @has_come_back)
   is_lingering = is_shut_down and @watched_for > 0 and @bench.server.status() is not :off
@@ -209,6 +212,7 @@ fn Audit.check_lingering(edit self, reading: Reading) {
   if @lingered_for > 3600 and @bench.board is some(running) {
     still_for = @bench.now - max(@last_check_progress, @wait_began)
     expect (reading.stage() is :disk_check and still_for <= 3600)
+      or (reading.stage() is not :disk_check and @bench.now - @last_in_check <= 600)
       or not running.memory.cuts.has_room(running.memory.clock)
       or running.has_stood_down
   }

@@ -254,7 +254,7 @@ test "finishing a shutdown counts toward the limit, and waits for it with no inc
 
 test "finishing a shutdown waits until a disk check has ended, or been still for an hour" {
   lines = "1h slow disk-check 2d; 1h reboot; 2h tap-button"
-  expect finish_times("{lines}; 3d end") == ["2d 01:00:51"]
+  expect finish_times("{lines}; 2h stall services; 3d end") == ["2d 01:10:51"]
   expect finish_times("{lines}; 5h hang kernel; 5h board-restart") == ["0d 06:00:01"]
 }
 
@@ -321,13 +321,20 @@ test "a server that came back is cut unless it has had its five minutes of healt
   lines = "1h loop main halting; 1h shutdown"
   expect finish_times("1h slow kernel 3244s; {lines}") == []
   expect finish_times("1h slow kernel 3245s; {lines}") == ["0d 02:00:00"]
-  expect finish_times("1h slow disk-check 5h; {lines}") == ["0d 06:00:44"]
+  expect finish_times("1h slow disk-check 5h; 1h slow services 295s; {lines}") == []
+  expect finish_times("1h slow disk-check 5h; 1h slow services 305s; {lines}") == ["0d 06:10:44"]
 }
 
 test "a second shutdown command isn't cut short by the first one's hour" {
   lines = "1h loop main halting; 1h slow kernel 57m; 1h shutdown; 1h59m repair main"
   expect finish_times("{lines}; 1h59m55s shutdown") == []
   expect finish_times("{lines}; 1h59m stall halting; 1h59m55s shutdown") == ["0d 02:59:55"]
+}
+
+test "a second shutdown command's hour can earn its own ten minutes, but a tap earns none" {
+  lines = "1h loop main halting; 1h usual disk-check 2h; 1h shutdown"
+  expect finish_times("{lines}; 3h2m stall services; 3h2m shutdown") == ["0d 05:12:44"]
+  expect finish_times("{lines}; 1h loop main services; 3h1m tap-button") == ["0d 05:01:33"]
 }
 
 test "a server that was cut stays off, whatever happens to the board" {
