@@ -371,6 +371,14 @@ test "losing power at any write as it finishes a shutdown never has the board re
   expect lost_cuts > 0
 }
 
+test "the timeline has a cut that the board made just before it lost power" {
+  expect timeline("{comes_back}; 1h59m brownout 35; 3h end").contains("""
+     0d 02:00:00  board   The server was still on 1h after it was shut down. Cut the power, and left it off.
+     0d 02:00:00  board   Lost power while saving.
+     0d 02:00:01  server  off
+    """)
+}
+
 test "the owner's shutdown wins over a power-on that the board still owed" {
   bench = played("1h hang services; 1h2m20s board-off 2h; 1h10m tap-button; 1h20m shutdown")
   expect bench.server.status() == :off and bench.presses == Presses { requests: 1 }
