@@ -112,6 +112,7 @@ fn Audit.pass(edit self, seconds: Int) {
     if outcome is not :nothing { @check_incidents() }
     if outcome is :recorded(entry) { @check_account(entry) }
     if @bench.presses != earlier {
+      expect outcome == :recorded(@newest())  // which is what the timeline prints
       if @newest().event is :finished_shutdown {
         @check_finish(earlier)
       } else {

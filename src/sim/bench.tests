@@ -379,6 +379,29 @@ test "the timeline has a cut that the board made just before it lost power" {
     """)
 }
 
+// The presses that a reader of the timeline would count.
+fn presses_in(text: Str) -> Presses {
+  Presses {
+    requests: text.count("Asked the server"),
+    resets: text.count("ressed reset."),
+    cuts: text.count("Cut the power"),
+    starts: text.count("Switched "),
+  }
+}
+
+test "the timeline has just the presses that were made, whichever write the board loses power at" {
+  set_time_limit(120s)
+  trouble =
+    each(hangs, comes_back, "1h trip", "1h hang hardware", "1h break main kernel; 1h reboot")
+  for writes in 0..400 {
+    var bench = Bench.new(Chip {}), text = ""
+    lines = "{trouble}; 1h brownout {writes}; 3h10m end"
+    bench.play(scenario.parse(lines.replace(";", "\n")), line => text.add(line))
+    expect presses_in(text) == bench.presses and bench.presses != Presses {}
+    if writes == 399 { expect bench.chip.brownouts.size == 1 }  // That's past the last write.
+  }
+}
+
 test "the owner's shutdown wins over a power-on that the board still owed" {
   bench = played("1h hang services; 1h2m20s board-off 2h; 1h10m tap-button; 1h20m shutdown")
   expect bench.server.status() == :off and bench.presses == Presses { requests: 1 }
