@@ -17,6 +17,7 @@
 10. A server whose power is cut to finish a shutdown stays off until I start it.
 11. While the board remembers my shutdown, no restart or brownout of the board makes it undo that shutdown.
 12. A board that lost its memory never switches on a server that it hasn't since seen on.
+13. Every press that the board makes is in the timeline.
 
 ## Other rules that a user would notice
 - Switching on a server that lost power, or that shut down at the board's request, counts toward the limit. Resets don't.
@@ -44,6 +45,7 @@
 - A boot code that falls back isn't progress, unless it's the firmware's, it follows a disk check, or it's the first move after the board pressed something.
 - The owner's shutdown, or five minutes of health, makes the board begin again from the gentlest remedy.
 - A board that restarts begins its current wait again, so one that restarts every 100 seconds never revives a hung server.
+- If the board loses power as it saves that a finishing cut has worked, the timeline has the cut's entry and then "Lost power while saving.", in the same second. An entry whose own save lost power isn't in the timeline, and its press isn't made.
 - The history keeps the latest 16 entries, and restarts in a row share one. A press is recorded before it's made, so one that's followed at once by a restart may not have happened.
 - A board whose memory is damaged in both copies forgets its history, incidents, timings and choice of image, and makes no power cycles for 24 hours.
 - Until that board has seen the server on, it leaves it off, even if it tripped or the board had switched it off, and even across restarts. It makes one entry on finding it off, which is the one for a shutdown or an outage if there are signs of either. A later outage adds none.

@@ -5,7 +5,7 @@ import /src/memory { Memory }
 import /src/signals { Reading, Stage, Wires }
 import /src/storage { Contents, Eeprom }
 import /src/timings { Timings }
-import ./bench { Bench, Presses }
+import ./bench { Bench, Outcome, Presses }
 import ./chip { Chip }
 import ./scenario { Happening, Images }
 import ./server { Hang, Owner, Server, Status }
@@ -96,23 +96,24 @@ fn Audit.pass(edit self, seconds: Int) {
     was_awake = clock is not none
     was_damaged = not was_awake and @contents() is :damaged
     outcome = @bench.run_board()
-    if was_damaged and outcome is not :nothing { @lose_memory() }
+    has_power = outcome.mishap is not some(:lost_power)
+    if was_damaged and outcome != Outcome {} { @lose_memory() }
     if not was_awake {
       @wait_began = @bench.now
       @futile_resets = 0
     }
 
-    @watched_for = if was_awake and outcome is not :lost_power { @watched_for + 1 } else { 0 }
-    if clock is some(last) and (outcome is not :lost_power or @has_saved_since(last)) {
+    @watched_for = if was_awake and has_power { @watched_for + 1 } else { 0 }
+    if clock is some(last) and (has_power or @has_saved_since(last)) {
       @follow_reading(previous, reading)
     }
 
     @follow_shutdown(status, reading)
 
-    if outcome is not :nothing { @check_incidents() }
-    if outcome is :recorded(entry) { @check_account(entry) }
+    if outcome != Outcome {} { @check_incidents() }
+    if outcome.entry is some(entry) { @check_account(entry) }
     if @bench.presses != earlier {
-      expect outcome == :recorded(@newest())  // which is what the timeline prints
+      expect outcome.entry == @newest()  // which is what the timeline prints
       if @newest().event is :finished_shutdown {
         @check_finish(earlier)
       } else {
@@ -123,7 +124,7 @@ fn Audit.pass(edit self, seconds: Int) {
       @check_press(earlier, status is not :off and reading.stage() is :disk_check)
     }
 
-    if outcome is :recorded(entry) { @check_timings(entry) }
+    if outcome.entry is some(entry) { @check_timings(entry) }
     @check_lingering(reading)
     @bench.advance()
   }

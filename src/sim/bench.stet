@@ -58,11 +58,14 @@ fn Bench.stop_board(edit self, seconds: Int) {
   @board_back_at = max(@board_back_at, @now + seconds)
 }
 
-pub type Outcome = nothing | recorded(Entry) | lost_power | stood_down
+pub type Mishap = lost_power | stood_down
+
+// A second can have both, since the board saves again after the cut that finishes a shutdown.
+pub data Outcome { entry: Entry? = none, mishap: Mishap? = none }
 
 // Gives the board its turn for this second.
 pub fn Bench.run_board(edit self) -> Outcome {
-  if @now < @board_back_at or @has_stood_down() { return :nothing }
+  if @now < @board_back_at or @has_stood_down() { return Outcome {} }
   entry = with Wires = edit @server, Eeprom = edit @chip {
     if edit @board is some(running) {
       running.tick()
@@ -83,11 +86,10 @@ pub fn Bench.run_board(edit self) -> Outcome {
 
   if @chip.interrupted.take() is not none {
     @stop_board(1)
-    return :lost_power
+    return Outcome { entry, mishap: :lost_power }
   }
 
-  if entry is some(recorded) { return :recorded(recorded) }
-  if @has_stood_down() { :stood_down } else { :nothing }
+  Outcome { entry, mishap: if @has_stood_down() { :stood_down } else { none } }
 }
 
 fn Bench.has_stood_down(self) -> Bool { @board is some(running) and running.has_stood_down }
@@ -108,11 +110,12 @@ pub fn Bench.play<E>(edit self, script: Scenario, print: fn(Str) fails E) {
       print(@line("server", @describe_server()))
     }
 
-    match @run_board() {
-      :nothing => {}
-      :recorded(entry) => print(@line("board", account.describe(entry)))
-      :lost_power => print(@line("board", "Lost power while saving."))
-      :stood_down => print(@line("board", "Couldn't save, so it will press nothing."))
+    outcome = @run_board()
+    if outcome.entry is some(entry) { print(@line("board", account.describe(entry))) }
+    match outcome.mishap {
+      none => {}
+      some(:lost_power) => print(@line("board", "Lost power while saving."))
+      some(:stood_down) => print(@line("board", "Couldn't save, so it will press nothing."))
     }
 
     if @now == length { break }
