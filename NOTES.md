@@ -1,8 +1,8 @@
 # Notes
 
 ## Open questions about the spec
-- Should the cut that finishes a shutdown wait for a disk check, and for the limit? The ticket names neither, so rules 1 and 4 win, and the cut comes in the first second that they allow. That can be just as a check ends, when the server might soon have switched off or become healthy.
-- Does a second `shutdown` command, on a server that restarted instead of switching off, get a whole hour? It does if it makes an entry of its own, so that it isn't cut short. A tap of the button never does, even where it repeats the entry.
+- Should a board that restarts during my shutdown, and finds a reboot's codes, begin the hour? The ticket only names booting and running. So it waits for the boot, and a reboot that hangs is never cut.
+- Should an outage make an entry if it comes after "The server was off when the board lost its memory"? It doesn't, since the board is already leaving the server off, and has said why.
 
 ## Rules that must always hold
 1. A disk check that is still showing progress is never interrupted.
@@ -31,7 +31,7 @@
 - A press counts as made, in the limit and in its incident, even if the board loses power between saving it and making it. A lost reset means that the next remedy is a power cut, and a lost third power-on leaves the server off for up to a day. A lost cut that was to finish a shutdown is made again an hour later.
 - `--eeprom` takes any file of exactly 512 bytes that isn't the board's for a damaged chip, and overwrites it.
 - A shutdown is deliberate if the server posts a halting code, or someone presses the case's button. If the server is still on an hour after the entry for that, the board cuts the power and leaves it off. That begins no incident, and the server going off makes no entry.
-- A second tap or a restart of the server doesn't begin that hour again. A restart of the board does, from its first reading. The hour is dropped if the board sees the server off, or goes back to watching it. So if a server that restarted on the way down goes off and is started while the board has no power, it has an hour to become healthy.
+- A second `shutdown` command, on a server that restarted instead of switching off, gets a whole hour. A second tap or a restart of the server doesn't begin that hour again. A restart of the board does, from its first reading. The hour is dropped if the board sees the server off, or goes back to watching it. So if a server that restarted on the way down goes off and is started while the board has no power, it has an hour to become healthy.
 - If the server is in a disk check when the shutdown's hour is up, it gets 10 more minutes from that check's end, however it ends. Later checks in that shutdown earn no such minutes, unless the hour begins again.
 - The cut that finishes a shutdown counts toward the limit. It waits, with no entry, until the limit allows a cut, and until a disk check has ended or been still for an hour. Its entry says "1h" however late it comes, and takes the place of any other in that second.
 - Starting the server within a second of it halting looks like a restart on the way down, so the board doesn't revive that boot, and the shutdown's hour runs on. After the case's button it doesn't, if the board is awake to see the button's latch clear.
@@ -48,7 +48,7 @@
 - If the board loses power as it saves that a finishing cut has worked, the timeline has the cut's entry and then "Lost power while saving.", in the same second. An entry whose own save lost power isn't in the timeline, and its press isn't made.
 - The history keeps the latest 16 entries, and restarts in a row share one. A press is recorded before it's made, so one that's followed at once by a restart may not have happened.
 - A board whose memory is damaged in both copies forgets its history, incidents, timings and choice of image, and makes no power cycles for 24 hours.
-- Until that board has seen the server on, it leaves it off, even if it tripped or the board had switched it off, and even across restarts. It makes one entry on finding it off, which is the one for a shutdown or an outage if there are signs of either. A later outage adds none.
+- Until that board has seen the server on, it leaves it off, even if it tripped or the board had switched it off, and even across restarts. It makes one entry on finding it off, which is the one for a shutdown or an outage if there are signs of either. If it finds it on, it saves that in the same second, with no entry.
 - A board that can't save presses nothing until it restarts and can.
 - The EEPROM file is saved when a run ends, so not if it's interrupted or its output is closed, as by `| head`. If another run or a `--clear` changed it meanwhile, it's left as that one saved it, and this one exits with 1.
 - An incident begins, if none is open, with an entry that records a press, a wait for the limit, or a server found off after an outage or a loss of memory. It ends with "The server is healthy again", or with a deliberate shutdown. With one open, five minutes of health always makes that entry, even if the board pressed nothing.

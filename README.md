@@ -53,7 +53,7 @@ If the server is still on an hour after its owner shut it down, by the command o
 
     0d 02:00:00  The server was still on 1h after it was shut down. Cut the power, and left it off.
 
-This is no incident, but it's one of the day's three cuts. It waits for that limit, and for a disk check that's showing progress. If the server is in a disk check when the hour is up, it gets 10 more minutes from that check's end. Later checks earn none, so the cut can come in the second that one of them ends. A board that restarts begins the hour again.
+This is no incident, but it's one of the day's three cuts. It waits for that limit, and for a disk check that's showing progress. If the server is in a disk check when the hour is up, it gets 10 more minutes from that check's end. A board that restarts begins the hour again.
 
 The board only takes a start for the owner's once it has seen the server off. So if it restarts during a shutdown, and finds the server booting or running, that counts as a restart instead of switching off.
 
@@ -66,6 +66,20 @@ A board whose memory is damaged can't tell a server that tripped from one that i
     0d 03:00:01  The server was off when the board lost its memory. Left it alone.
 
 A server that it finds on is watched as usual, with no power cycles for 24 hours.
+
+## What these rules leave
+
+**A shutdown can still be undone** if the server restarts instead of switching off, and the board doesn't remember the shutdown. That happens if the board had no power for all of it, lost power before it could save it, or loses its memory while the server is still on. It also happens if an older file was saved partway through a plain shutdown. A server that comes back and is healthy for five minutes stays on.
+
+**A server that should be running can be left off.**
+- If you start it before the board has seen it off, it has an hour to become healthy. If it hangs first, it's cut and not revived.
+- If it's off when the board loses its memory, it stays off, even if it tripped or the board was about to switch it on. An older program didn't record that it had yet to see the server on, so a loss in its time doesn't count.
+
+**The spare isn't tried** for an image that gives 30 minutes of steady heartbeat between hangs, or if the board restarts before each third reset. Nor is it for one that restarts by itself after five minutes of health. A hang that's cured by asking for a shutdown isn't counted. Three unrelated hangs close together do change the image, and if both images keep hanging, the board goes back and forth between them, since resets aren't limited.
+
+**A working server can still be cut.** It may need more than the 10 minutes after its disk check. A check that ends just before the hour is up earns none, and nor does a later one, so the cut can come in the second that such a check ends. A second tap of the button doesn't begin the hour again, though a second `shutdown` command does.
+
+**A shutdown that hangs can draw power for longer than its hour.** The cut waits up to a day for the limit, or longer if the board restarts, and for as long as a disk check shows progress. It never comes if the board restarts every hour, can't save, or comes back to a hung reboot.
 
 ## Scenarios
 
@@ -95,13 +109,13 @@ An IMAGE is `main`, `spare` or `both`. A STAGE is `firmware`, `loader`, `kernel`
 
 ## What's proved
 
-These rules are about what the board has seen and still remembers. "Where the proofs stop" says what it can miss or forget.
+These rules are about what the board has seen and still remembers. "What these rules leave" and "Where the proofs stop" say what it can miss or forget.
 
 **Each second of the firmware,** for any readings:
 
 - The board presses nothing in a second when a disk check shows progress, nor until the check has been still for an hour.
 - The board doesn't revive a server that shows a sign of a deliberate shutdown, or that has stayed off since one. It never switches on a server that it finds off after an outage.
-- Once it has seen a shutdown, it doesn't revive that server until it has seen it healthy for five minutes, or off and on again. That holds whatever it has seen since it last restarted. If the case's button was pressed, seeing its latch clear counts as off and on again.
+- Once it has seen a shutdown, it doesn't revive that server until it has seen it healthy for five minutes, or off and on again. That goes for a board that has just restarted too. If the case's button was pressed, seeing its latch clear counts as off and on again.
 - It cuts the power to finish a shutdown exactly when the server has stayed on for the whole hour, the board hasn't gone back to watching it, and neither a disk check nor the limit forbids it. A check that's running when the hour is up also forbids it for 10 minutes from its end. The hour begins again if the board restarts, or if a server that restarted gets a second `shutdown` command.
 - That cut begins no incident. Once the board has seen it work, it makes no entry and presses nothing while the server stays off.
 - A board that has lost its memory presses nothing until it has seen the server on.
@@ -130,7 +144,6 @@ These rules are about what the board has seen and still remembers. "Where the pr
 ### Where the proofs stop
 
 - That a server stays off through restarts of the board, after a shutdown or a lost memory, is proved for each second, each save and each start, but only tested over a whole run.
-- The board has to see a shutdown and save it. If the server restarts instead of switching off before that, the board revives it if it hangs. The same goes if it loses its memory while that server is still on.
 - The proofs end at the simulated chip. Keeping it in the `--eeprom` file is only tested, and happens when a run ends. A run that's interrupted saves nothing, so the next one doesn't count its power cycles.
 - The proof of the limit supposes that the board ticks at most once a second. It also supposes that after the first press, a restart finds either damage or a memory that's no older than the latest press. That follows from the rules on saving, but by an argument in src/limit.stet and not by a proof.
 - A copy that's half written, or damaged in several bytes, could pass its CRC-32 by a chance of about one in four billion. The proofs also take it that the chip keeps a byte that has read back, and that a write harms no other byte.
@@ -145,6 +158,9 @@ These rules are about what the board has seen and still remembers. "Where the pr
 - A loss of power at any byte of a save, and again at any byte of the next start, leaves the old memory or the new one. So does one as an older file is carried on, even if it has a spoiled copy.
 - Over whole runs, the saved incidents agree with a plain model that keeps every entry. That's checked in the random runs below, and with a loss of power at each write of five incidents.
 - A loss of power at any write as the board saves the cut that finishes a shutdown still leaves the server off in the end. Once it's off, it stays off through restarts and outages, and is watched when its owner starts it.
+- In random runs, no restart or brownout has the board undo a shutdown that it has saved, or switch on a server that it hasn't seen on since it lost its memory.
+- In random runs, a server that keeps hanging within 30 minutes ends up on its good image, and the cut after a disk check comes in the right second.
+- The timeline has every press, with a loss of power at each write of five kinds of trouble.
 - Clearing does save, and gives way to a run that changed the file meanwhile.
 - The remedies do revive the server, and come in the rest of their order. A good boot is learned.
 - The rules hold against what the simulated server really did, by real time, in 800 random runs that mix every kind of event. They check the wait before each press, that a shutdown is finished on time, the learned timings and the account's times for boots and hangs, and 400 of them that the server comes back.
