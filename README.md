@@ -73,7 +73,7 @@ A server that it finds on is watched as usual, with no power cycles for 24 hours
 
 **A server that should be running can be left off.**
 - If you start it before the board has seen it off, it has an hour to become healthy. If it hangs first, it's cut and not revived.
-- If it's off when the board loses its memory, it stays off, even if it tripped or the board was about to switch it on. An older program didn't record that it had yet to see the server on, so a loss in its time doesn't count.
+- If it's off when the board loses its memory, it stays off, even if it tripped or the board was about to switch it on. That doesn't go for a memory that was lost under an older program, whose file doesn't say whether the board has since seen the server on.
 
 **The spare isn't tried** for an image that gives 30 minutes of steady heartbeat between hangs, or if the board restarts before each third reset. Nor is it for one that restarts by itself after five minutes of health. A hang that's cured by asking for a shutdown isn't counted. Three unrelated hangs close together do change the image, and if both images keep hanging, the board goes back and forth between them, since resets aren't limited.
 
