@@ -52,6 +52,8 @@ test "bad input is refused, and leaves the files alone" with scenarios {
   with_tool(() => {
     expect run_command("run - -e chip", input: "\n1h hang")
       == refusal(1, "line 2: this isn't a known event, or has the wrong number of words")
+    expect run_command("run -", input: "2h reboot\n1h trip\n")
+      == refusal(1, "line 2: this is earlier than the line before it")
     expect run_command("history chip") == refusal(2, "\"chip\": no such file or folder")
     expect run_command("run nothing") == refusal(2, "\"nothing\": no such file or folder")
 
@@ -672,6 +674,220 @@ test "a server that hangs after that disk check is cut ten minutes from its end"
 
       The server is off.
       Shutdown requests: 0. Resets: 0. Power cuts: 1. Power-ons: 0.
+
+      """
+  })
+}
+
+test "each hang gets no rougher a remedy than it needs, and an overload is waited for"
+    with scenarios {
+  with_tool(() => {
+    lines = "1h hang services; 2h hang hardware; 3h overload 33m; 4h end"
+    expect timeline(lines) == """
+       0d 00:00:00  board   Started with a blank memory.
+       0d 01:00:00  event   hang services
+       0d 01:00:00  server  hung
+       0d 01:01:55  board   No heartbeat for 2m, and the power draw was flat. Asked the server to shut down.
+       0d 01:01:56  server  shutting down
+       0d 01:02:11  server  off
+       0d 01:02:41  board   Switched the server back on.
+       0d 01:02:42  server  booting the main image
+       0d 01:03:42  server  running the main image
+       0d 01:08:45  board   The server is healthy again. The boot took 1m.
+       0d 02:00:00  event   hang hardware
+       0d 02:00:00  server  hung
+       0d 02:01:55  board   No heartbeat for 2m, and the power draw was flat. Asked the server to shut down.
+       0d 02:03:55  board   No heartbeat for 2m, and the power draw was flat. Pressed reset.
+       0d 02:03:56  server  booting the main image
+       0d 02:04:06  server  hung
+       0d 02:14:05  board   No progress in the firmware (code 0x10) for 10m, and the power draw was flat. Cut the power.
+       0d 02:14:06  server  off
+       0d 02:14:36  board   Switched the server back on.
+       0d 02:14:37  server  booting the main image
+       0d 02:15:37  server  running the main image
+       0d 02:20:40  board   The server is healthy again. The boot took 1m.
+       0d 03:00:00  event   overload 33m
+       0d 03:00:00  server  overloaded
+       0d 03:01:55  board   No heartbeat for 2m, but the power draw showed work. Waited.
+       0d 03:31:55  board   No heartbeat for 32m, but the power draw showed work. Asked the server to shut down.
+       0d 03:31:56  server  shutting down
+       0d 03:32:11  server  off
+       0d 03:32:41  board   Switched the server back on.
+       0d 03:32:42  server  booting the main image
+       0d 03:33:42  server  running the main image
+       0d 03:38:45  board   The server is healthy again. The boot took 1m.
+       0d 04:00:00  event   end
+
+      The server is running the main image.
+      Shutdown requests: 3. Resets: 1. Power cuts: 1. Power-ons: 3.
+
+      """
+  })
+}
+
+test "a fourth trip in a day waits until the first power-on is a day old" with scenarios {
+  with_tool(() => {
+    lines = "1h trip; 2h trip; 3h trip; 4h trip; 1d2h end"
+    expect timeline(lines) == """
+       0d 00:00:00  board   Started with a blank memory.
+       0d 01:00:00  event   trip
+       0d 01:00:00  server  off
+       0d 01:00:30  board   The server was off, and nobody had shut it down. Switched it on.
+       0d 01:00:31  server  booting the main image
+       0d 01:01:31  server  running the main image
+       0d 01:06:30  board   The server is healthy again. The boot took 1m.
+       0d 02:00:00  event   trip
+       0d 02:00:00  server  off
+       0d 02:00:30  board   The server was off, and nobody had shut it down. Switched it on.
+       0d 02:00:31  server  booting the main image
+       0d 02:01:31  server  running the main image
+       0d 02:06:30  board   The server is healthy again. The boot took 1m.
+       0d 03:00:00  event   trip
+       0d 03:00:00  server  off
+       0d 03:00:30  board   The server was off, and nobody had shut it down. Switched it on.
+       0d 03:00:31  server  booting the main image
+       0d 03:01:31  server  running the main image
+       0d 03:06:30  board   The server is healthy again. The boot took 1m.
+       0d 04:00:00  event   trip
+       0d 04:00:00  server  off
+       0d 04:00:30  board   The server was off. Waited, since the limit on power cycles was reached.
+       1d 01:00:30  board   The server was off, and nobody had shut it down. Switched it on.
+       1d 01:00:31  server  booting the main image
+       1d 01:01:31  server  running the main image
+       1d 01:06:30  board   The server is healthy again. The boot took 1m.
+       1d 02:00:00  event   end
+
+      The server is running the main image.
+      Shutdown requests: 0. Resets: 0. Power cuts: 0. Power-ons: 4.
+
+      """
+  })
+}
+
+test "an image that keeps restarting gives way to the spare" with scenarios {
+  with_tool(() => {
+    lines = "1h loop main kernel; 1h reboot; 2h end"
+    expect timeline(lines) == """
+       0d 00:00:00  board   Started with a blank memory.
+       0d 01:00:00  event   loop main kernel
+       0d 01:00:00  event   reboot
+       0d 01:00:00  server  shutting down
+       0d 01:00:15  server  booting the main image
+       0d 01:01:48  board   The server kept restarting before it was healthy. Pressed reset.
+       0d 01:03:52  board   The server kept restarting before it was healthy. Cut the power.
+       0d 01:03:53  server  off
+       0d 01:04:23  board   Switched the server back on.
+       0d 01:04:24  server  booting the main image
+       0d 01:05:56  board   The server kept restarting before it was healthy. Selected the spare image and pressed reset.
+       0d 01:06:57  server  running the spare image
+       0d 01:12:00  board   The server is healthy again.
+       0d 02:00:00  event   end
+
+      The server is running the spare image.
+      Shutdown requests: 0. Resets: 2. Power cuts: 1. Power-ons: 1.
+
+      """
+  })
+}
+
+test "a board that restarts during a shutdown doesn't begin the hour on a reboot's codes"
+    with scenarios {
+  with_tool(() => {
+    lines = "1h loop main halting; 1h shutdown; 1h1s board-off 10m; 1h5m stall stopping; 1h5m reboot; 3d end"
+    expect timeline(lines) == """
+       0d 00:00:00  board   Started with a blank memory.
+       0d 01:00:00  event   loop main halting
+       0d 01:00:00  event   shutdown
+       0d 01:00:00  server  shutting down
+       0d 01:00:00  board   Someone shut the server down on purpose. Left it alone.
+       0d 01:00:01  event   board-off 10m
+       0d 01:00:08  server  booting the main image
+       0d 01:01:09  server  running the main image
+       0d 01:05:00  event   stall stopping
+       0d 01:05:00  event   reboot
+       0d 01:05:00  server  shutting down
+       0d 01:05:08  server  hung
+       0d 01:10:01  board   The board restarted.
+       3d 00:00:00  event   end
+
+      The server is hung.
+      Shutdown requests: 0. Resets: 0. Power cuts: 0. Power-ons: 0.
+
+      """
+  })
+}
+
+test "an outage makes no entry while the board leaves the server off after a lost memory"
+    with scenarios {
+  with_tool(() => {
+    lines =
+      "1h trip; 1h corrupt 5; 1h corrupt 300; 1h board-restart; 2h outage 1m; 3h tap-button; 4h end"
+    expect timeline(lines) == """
+       0d 00:00:00  board   Started with a blank memory.
+       0d 01:00:00  event   trip
+       0d 01:00:00  event   corrupt 5
+       0d 01:00:00  event   corrupt 300
+       0d 01:00:00  event   board-restart
+       0d 01:00:00  server  off
+       0d 01:00:00  board   The board's memory was damaged. No power cycles for 24 hours, to be safe.
+       0d 01:00:01  board   The server was off when the board lost its memory. Left it alone.
+       0d 02:00:00  event   outage 1m
+       0d 02:01:00  board   The board restarted.
+       0d 03:00:00  event   tap-button
+       0d 03:00:00  server  booting the main image
+       0d 03:00:00  board   The server was on again. Went back to watching it.
+       0d 03:01:01  server  running the main image
+       0d 03:06:00  board   The server is healthy again. The boot took 1m1s.
+       0d 04:00:00  event   end
+
+      The server is running the main image.
+      Shutdown requests: 0. Resets: 0. Power cuts: 0. Power-ons: 0.
+
+      """
+  })
+}
+
+test "a cut is in the timeline, though the board loses power as it saves that it worked"
+    with scenarios {
+  with_tool(() => {
+    lines = "1h loop main halting; 1h break main kernel; 1h shutdown; 1h59m brownout 35; 3h end"
+    expect timeline(lines) == """
+       0d 00:00:00  board   Started with a blank memory.
+       0d 01:00:00  event   loop main halting
+       0d 01:00:00  event   break main kernel
+       0d 01:00:00  event   shutdown
+       0d 01:00:00  server  shutting down
+       0d 01:00:00  board   Someone shut the server down on purpose. Left it alone.
+       0d 01:00:08  server  booting the main image
+       0d 01:00:08  board   The server restarted instead of switching off. Left it alone unless it stays up.
+       0d 01:00:39  server  hung
+       0d 01:59:00  event   brownout 35
+       0d 02:00:00  board   The server was still on 1h after it was shut down. Cut the power, and left it off.
+       0d 02:00:00  board   Lost power while saving.
+       0d 02:00:01  server  off
+       0d 02:00:01  board   The board restarted.
+       0d 03:00:00  event   end
+
+      The server is off.
+      Shutdown requests: 0. Resets: 0. Power cuts: 1. Power-ons: 0.
+
+      """
+  })
+}
+
+test "a board whose EEPROM wears out says so, and presses nothing" with scenarios {
+  with_tool(() => {
+    lines = "1h wear-out; 2h hang kernel; 3h end"
+    expect timeline(lines) == """
+       0d 00:00:00  board   Started with a blank memory.
+       0d 01:00:00  event   wear-out
+       0d 01:00:00  board   Couldn't save, so it will press nothing.
+       0d 02:00:00  event   hang kernel
+       0d 02:00:00  server  hung
+       0d 03:00:00  event   end
+
+      The server is hung.
+      Shutdown requests: 0. Resets: 0. Power cuts: 0. Power-ons: 0.
 
       """
   })
