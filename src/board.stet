@@ -3,6 +3,8 @@
 // Each decision is an entry in the history. It's saved first, and only then carried out.
 must not panic
 
+part board/shutdown
+
 import ./allowance { Allowance, Time }
 import ./history { Entry, Event }
 import ./limit { Meter }
@@ -17,17 +19,6 @@ import ./watch { Symptom, Watch }
 // The clock is saved this often, so a restart sets it back by less than this.
 const checkpoint_interval = 10 * 60
 
-// The owner's shutdown gets this long to finish by itself.
-const shutdown_time = 60 * 60
-
-// A disk check that's running when that hour is up earns this long from its end.
-const reprieve_time = 10 * 60
-
-type Reprieve =
-  | unearned
-  | checking
-  | ended(u16)  // this many seconds ago
-
 // An image gets this many plain resets for a lost heartbeat, unless it stays up for
 // `lasting_health`.
 const max_heartbeat_resets = 2
@@ -38,10 +29,9 @@ pub type Board {
   watch: Watch = Watch.new(),
   // The stages whose slowness is already in the history, so that one wait makes one entry.
   excused: [Bool; 8] = [false; 8],
-  // The seconds that the server has stayed on since its owner shut it down. This isn't saved, so a
-  // board that restarts begins the hour again.
-  lingered: u16? = none,
-  reprieve: Reprieve = :unearned,  // only kept up to date while `lingered` is counting
+  // The time until the board finishes its owner's shutdown. This isn't saved, so a board that
+  // restarts begins the hour again.
+  countdown: Countdown? = none,
   // The plain resets for a lost heartbeat, which outlast a recovery. This isn't saved either.
   heartbeat_resets: u8 = 0,
   // A board that can't save can't count its power cycles, so it does nothing until it restarts.
@@ -67,7 +57,7 @@ pub fn start() -> (Board, Entry?) {
   claim Wires.tap_power never called, Wires.hold_power never called, Wires.pulse_reset never called
   claim result.0.watch.quiet == 0 and result.0.watch.steady == 0 and result.0.watch.boot is none
   claim result.0.watch.latest is none
-    and result.0.lingered is none
+    and result.0.countdown is none
     and result.0.heartbeat_resets == 0
 
   // A restart keeps all that was saved, so it gives back no power cycles. Nor does damage.
@@ -252,15 +242,6 @@ pub fn Board.tick(edit self) -> Entry? {
   entry
 }
 
-// Takes in at once that the cut has worked. The owner may start the server before the board's next
-// reading, and that mustn't look like another restart on the way down.
-fn Board.confirm_finish(edit self, reading: Reading) {
-  if reading.is_on() { return }
-  @watch.replace_latest(reading)
-  @memory.stance = :left_off
-  @has_stood_down = not storage.save(@memory)
-}
-
 spec fn is_saved(board: Board) -> Bool {
   last storage.save(state) returned true and state == board.memory
 }
@@ -418,44 +399,29 @@ fn Board.decide(edit self, reading: Reading) -> Entry? {
 
   // A shutdown's hour begins with its entry, or the board's first reading. It runs while the server
   // is on, and only the command, given again to a server that came back, begins it anew.
-  spec waited = match old @lingered {
-    _ if not reading.is_on() => none
-    _ if had_come_back and reading.code >= 0xF8 => some(u16(0))
-    some(seconds) if is_unfinished(old @memory.stance) => some(seconds.saturating_add(1))
-    else => if had_come_back or has_crashed or reading.is_deliberate() {
-      some(u16(0))
-    } else {
-      none
-    }
-  }
-
-  claim @lingered
-    == if finishes(result) or not is_unfinished(@memory.stance) { none } else { waited }
-
   // The disk check that's running when the hour is up earns ten minutes from its end. No other
   // does.
   spec is_in_check = 0x60 <= reading.code <= 0xCF
-  claim if @lingered is some(seconds) {
-    @reprieve == match old @reprieve {
-      _ if seconds < 3600 => :unearned
-      _ if seconds == 3600 => if is_in_check { :checking } else { :unearned }
-      :unearned => :unearned
-      :checking => if is_in_check { :checking } else { :ended(0) }
-      :ended(since) => :ended(since.saturating_add(1))
+  spec left = match old @countdown {
+    _ if not reading.is_on() => none
+    _ if had_come_back and reading.code >= 0xF8 => some(Countdown.hour(3600))
+    some(running) if is_unfinished(old @memory.stance) => match running {
+      :hour(0 | 1) => if is_in_check { :checking } else { :over }
+      :hour(seconds) => :hour(seconds - 1)
+      :checking => if is_in_check { :checking } else { :reprieve(600) }
+      :reprieve(0 | 1) | :over => :over
+      :reprieve(seconds) => :reprieve(seconds - 1)
     }
+    else => if had_come_back or has_crashed or reading.is_deliberate() { :hour(3600) } else { none }
   }
 
-  spec is_reprieved = waited is some(seconds) and seconds > 3600 and match old @reprieve {
-    :unearned => false
-    :checking => not is_in_check
-    :ended(since) => since + 1 < 600
-  }
+  claim @countdown
+    == if finishes(result) or not is_unfinished(@memory.stance) { none } else { left }
 
   // Then the power is cut, as soon as those minutes, a disk check and the limit allow.
   claim finishes(result)
     == (is_unfinished(@memory.stance)
-      and (waited is some(seconds) and seconds >= 3600)
-      and not is_reprieved
+      and left is some(:checking | :over)
       and not (is_in_check and (old @watch).quiet_with(reading) < 3600)
       and (old @memory.cuts).has_room(@memory.clock))
 
@@ -464,7 +430,7 @@ fn Board.decide(edit self, reading: Reading) -> Entry? {
   claim if finishes(result) {
     reading.is_on()
       and is_unfinished(old @memory.stance)
-      and (old @lingered is some(seconds) and seconds + 1 >= 3600)
+      and old @countdown is some(:hour(0 | 1) | :checking | :reprieve(0 | 1) | :over)
       and @memory.stance is :going_down | :finishing
       and @memory.incidents.count == old @memory.incidents.count
   }
@@ -565,17 +531,7 @@ fn Board.decide(edit self, reading: Reading) -> Entry? {
   if Time.of(@memory.clock + 1) is some(now) { @memory.clock = now }
   previous = @watch.latest
   @watch.observe(reading)
-
-  // The response comes first, since there's no cut if it goes back to watching the server.
-  earlier = @memory.stance
-  var decision = @respond(previous, reading)
-  if @memory.stance is :going_down | :came_back | :finishing and reading.is_on() {
-    decision = @follow_shutdown(earlier, reading) else decision
-  } else {
-    @lingered = none
-  }
-
-  entry = try decision
+  entry = try @respond(previous, reading)
   @memory.history.add(entry)
   @memory.incidents.record(entry, @memory.image)
   entry
@@ -595,107 +551,47 @@ spec fn is_charged(earlier: Allowance, later: Allowance, now: Time, is_used: Boo
 }
 
 fn Board.respond(edit self, previous: Reading?, reading: Reading) -> Entry? {
-  is_unusual = @memory.tried.anything() or @memory.image is :spare
-  verdict = @watch.verdict(@memory.timings.patience(reading.stage(), is_unusual))
-  if @memory.stance is :going_down | :left_off | :found_off | :came_back | :finishing
-      and not reading.is_deliberate() {
-    return @leave_to_owner(previous, reading, verdict is :healthy)
+  require @watch.latest == reading
+
+  if reading.is_deliberate() or @memory.stance.is_shut_down() {
+    return @follow_shutdown(previous, reading)
   }
 
-  if @memory.stance is :unaware and reading.is_on() { @memory.stance = :watching }
-  match verdict {
-    // A server that was cut to finish a shutdown looks just like one that has tripped.
-    :undecided | :off if @memory.stance is :unaware => {
-      @take_stance(:found_off, @entry(:off_after_loss, reading))
-    }
+  @countdown = none
+
+  // A server that was cut to finish a shutdown looks just like one that has tripped. So a board
+  // that has lost its memory only watches a server that it finds on.
+  if @memory.stance is :unaware {
+    if not reading.is_on() { return @leave_off(reading) }
+    @memory.stance = :watching
+  }
+
+  if @memory.stance is :found_off {
+    return if reading.is_on() { @entry(@resume(), reading) } else { none }
+  }
+
+  is_unusual = @memory.tried.anything() or @memory.image is :spare
+  match @watch.verdict(@memory.timings.patience(reading.stage(), is_unusual)) {
     :undecided => none
     :healthy => @close_case(reading)
     :slow(symptom) => @excuse(reading, symptom)
     :stuck(symptom) => @intervene(reading, symptom)
     :off => @power_on(reading)
-    :unexplained => @take_stance(:found_off, @entry(:found_off, reading))
-    :shut_down => {
-      // The owner may be about to mend things, so the next boot starts afresh.
-      @memory.tried = Tried {}
-      @memory.image = :main
-      @heartbeat_resets = 0
-      @excused.fill(false)
-      is_known = @memory.stance is :going_down | :left_off
-      @memory.stance = if reading.is_on() { :going_down } else { :left_off }
-      if is_known { none } else { @entry(:left_off, reading) }
-    }
+    :unexplained => @leave_off(reading)
+    :shut_down => never  // That's a sign of a shutdown, which was followed above.
   }
 }
 
-// Presses nothing, and only looks for a reason to watch the server again.
-fn Board.leave_to_owner(
-  edit self,
-  previous: Reading?,
-  reading: Reading,
-  is_healthy: Bool,
-) -> Entry? {
-  // The button's latch only clears when the server is started, so it has been off since then.
-  was_latched = previous is some(last) and last.pressed_by_hand
-  match @memory.stance {
-    :came_back if not reading.is_on() => @take_stance(:left_off, @entry(:left_off, reading))
-    :going_down | :finishing if not reading.is_on() => {
-      @memory.stance = :left_off
-      none
-    }
-    // A board that lost power as it saved a cut may not have made it.
-    :came_back | :finishing if not is_healthy => none
-    _ if not reading.is_on() => none
-    // A reboot's codes may be part of the same deliberate shutdown.
-    :going_down | :left_off if reading.stage() is :stopping => none
-    :going_down if not was_latched => @take_stance(:came_back, @entry(:came_back, reading))
-    else => @take_stance(:watching, @entry(:resumed, reading))
-  }
+// Leaves a server that's off, since the signs of a shutdown may have been wiped or forgotten.
+fn Board.leave_off(edit self, reading: Reading) -> Entry {
+  @memory.stance = :found_off
+  @entry(if reading.code == signals.no_code { :found_off } else { :off_after_loss }, reading)
 }
 
-// `earlier` is the stance from before this reading.
-fn Board.time_since_shutdown(self, earlier: Stance, reading: Reading) -> u16? {
-  has_come_back = earlier is :came_back | :finishing
-
-  // The owner has typed the command again, and that shutdown gets its own hour.
-  if has_come_back and reading.stage() is :halting { return 0 }
-  if (has_come_back or earlier is :going_down) and @lingered is some(seconds) {
-    return seconds.saturating_add(1)
-  }
-
-  // A reboot's codes don't begin the hour, since the owner may have started the server unseen.
-  if @memory.stance is :came_back | :finishing or reading.is_deliberate() { 0 } else { none }
-}
-
-fn Board.reprieve_with(self, reading: Reading) -> Reprieve {
-  seconds = @lingered else return :unearned
-  is_in_check = reading.stage() is :disk_check
-  match @reprieve {
-    _ if seconds == shutdown_time and is_in_check => :checking
-    _ if seconds <= shutdown_time => :unearned
-    :checking if not is_in_check => :ended(0)
-    :ended(since) => :ended(since.saturating_add(1))
-    else => @reprieve
-  }
-}
-
-fn Board.should_finish_shutdown(self, reading: Reading) -> Bool {
-  seconds = @lingered else return false
-  if @reprieve is :ended(since) and since < reprieve_time { return false }
-  is_checking = reading.stage() is :disk_check and @watch.quiet < timings.disk_check_patience
-  seconds >= shutdown_time and not is_checking and @memory.cuts.has_room(@memory.clock)
-}
-
-// Counts a second in which a server that was shut down is still on, and returns any cut that's due.
-fn Board.follow_shutdown(edit self, earlier: Stance, reading: Reading) -> Entry? {
-  @lingered = @time_since_shutdown(earlier, reading)
-  @reprieve = @reprieve_with(reading)
-  if not @should_finish_shutdown(reading) { return none }
-
-  @memory.cuts = @memory.cuts.spent(@memory.clock)
-  if @memory.stance is :came_back { @memory.stance = :finishing }
-  @lingered = none
-  @start_over()
-  @entry(:finished_shutdown, reading)
+// Goes back to watching a server that the board had left alone.
+fn Board.resume(edit self) -> Event {
+  @memory.stance = :watching
+  :resumed
 }
 
 fn Board.entry(
@@ -708,11 +604,9 @@ fn Board.entry(
   Entry { at: u32(@memory.clock), event, code: reading.code, symptom, amount }
 }
 
-// Returns the entry only if the stance is a new one.
-fn Board.take_stance(edit self, stance: Stance, entry: Entry) -> Entry? {
-  if @memory.stance == stance { return none }
-  @memory.stance = stance
-  entry
+// Returns the entry only if the board wasn't waiting already.
+fn Board.wait_for_limit(edit self, entry: Entry) -> Entry? {
+  if replace(edit @memory.stance, :at_limit) is :at_limit { none } else { entry }
 }
 
 fn Board.close_case(edit self, reading: Reading) -> Entry? {
@@ -742,7 +636,7 @@ fn Board.intervene(edit self, reading: Reading, symptom: Symptom) -> Entry? {
   room = Room { to_cut: @memory.cuts.has_room(now), to_start: @memory.starts.has_room(now) }
   chosen = remedy.choose(reading.stage(), symptom, @memory.tried, room)
   event: Event = match chosen {
-    :wait => return @take_stance(:at_limit, @entry(:at_limit, reading, symptom, @watch.quiet))
+    :wait => return @wait_for_limit(@entry(:at_limit, reading, symptom, @watch.quiet))
     :ask => :asked
     :reset if reading.stage() is not :running => :reset
     :reset if @heartbeat_resets < max_heartbeat_resets => {
@@ -770,7 +664,7 @@ fn Board.intervene(edit self, reading: Reading, symptom: Symptom) -> Entry? {
 
 fn Board.power_on(edit self, reading: Reading) -> Entry? {
   if not @memory.starts.has_room(@memory.clock) {
-    return @take_stance(:at_limit, @entry(:at_limit, reading))
+    return @wait_for_limit(@entry(:at_limit, reading))
   }
 
   entry = @entry(if @memory.stance is :cycling { :powered_on } else { :power_restored }, reading)

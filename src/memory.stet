@@ -63,6 +63,15 @@ pub type Stance =
   | going_down  // a person shut the server down, and the board hasn't yet seen how that ends
   | unaware     // the board has lost its memory, and hasn't yet looked at the server
 
+// The owner has shut the server down, and the board hasn't gone back to watching it.
+pub fn Stance.is_shut_down(self) -> Bool { @is_unfinished() or self is :left_off }
+
+// Nor has the board seen the server off since.
+pub fn Stance.is_unfinished(self) -> Bool { self is :going_down or @has_come_back() }
+
+// The server restarted instead of switching off.
+pub fn Stance.has_come_back(self) -> Bool { self is :came_back | :finishing }
+
 pub data Memory {
   // The board has no calendar. This counts the seconds that it has been awake, and goes back to its
   // saved value after a restart, so it never runs ahead of real time.

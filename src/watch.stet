@@ -227,6 +227,10 @@ fn Watch.is_progress(self, previous: Reading, reading: Reading) -> Bool {
   }
 }
 
+pub fn Watch.is_healthy(self) -> Bool {
+  @steady >= probation and @latest is some(reading) and reading.heartbeat
+}
+
 // `patience` is the seconds that the current stage may go without progress.
 pub fn Watch.verdict(self, patience: u16) -> Verdict {
   reading = @latest else return :undecided
@@ -244,7 +248,7 @@ pub fn Watch.verdict(self, patience: u16) -> Verdict {
   }
 
   if stage is :running {
-    return if @steady >= probation and reading.heartbeat { :healthy } else { :undecided }
+    return if @is_healthy() { :healthy } else { :undecided }
   }
 
   long_time = if stage is :disk_check { long_disk_check } else { patience }
