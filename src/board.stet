@@ -3,7 +3,7 @@
 // Each decision is an entry in the history. It's saved first, and only then carried out.
 must not panic
 
-part board/shutdown
+part board/shutdown, board/rules, board/step
 
 import ./allowance { Allowance, Time }
 import ./history { Entry, Event }
@@ -171,7 +171,7 @@ pub fn Board.tick(edit self) -> Entry? {
 
   claim before Wires.pulse_reset() { Wires.select called }
 
-  // Only `decide` changes what the board knows, so its claims hold of the whole second, except that
+  // Only `decide` changes what the board knows, so its rules hold of the whole second, except that
   // the board may go on to see that it has finished a shutdown.
   claim Board.decide.calls.size == if old @has_stood_down { 0 } else { 1 }
   claim before Board.decide(board, reading) {
@@ -254,262 +254,22 @@ spec fn taps_power(event: Event) -> Bool { event is :asked | :powered_on | :powe
 
 spec fn resets(event: Event) -> Bool { event is :reset | :chose_spare | :chose_main }
 
-spec fn presses(decision: Entry?) -> Bool { revives(decision) or finishes(decision) }
+spec fn presses(decision: Entry?) -> Bool {
+  decision?.event is some(event) and (cuts_power(event) or taps_power(event) or resets(event))
+}
 
 spec fn finishes(decision: Entry?) -> Bool { decision?.event is some(:finished_shutdown) }
 
-spec fn revives(decision: Entry?) -> Bool {
-  decision is some(entry)
-    and (entry.event is :cut or taps_power(entry.event) or resets(entry.event))
-}
-
+// Makes one second's decision. These are the claims that `tick` needs, and board/rules.stet has the
+// rest, rule by rule.
 fn Board.decide(edit self, reading: Reading) -> Entry? {
-  // Each decision is the newest entry in the history, and nothing else changes that.
-  claim if result is some(entry) {
-    entry.at == @memory.clock
-      and entry.code == reading.code
-      and @memory.history.follows(old @memory.history, entry)
-  } else {
-    @memory.history == old @memory.history
-  }
-
-  // The incidents take in each entry and nothing else, so both are in the same save.
-  claim if result is some(entry) {
-    @memory.incidents.follows(old @memory.incidents, entry, @memory.image)
-  } else {
-    @memory.incidents == old @memory.incidents
-  }
-
-  // A shutdown, a restart on the way down and new timings each make an entry. A server that goes
-  // off as it was meant to, or because its shutdown was finished, makes none.
-  spec is_finished =
-    old @memory.stance is :finishing and not reading.is_on() and not reading.is_deliberate()
-  spec was_plain = old @memory.stance is :going_down | :left_off
-  claim if is_finished or (was_plain and not reading.is_on()) { result is none }
-  claim if result is none {
-    @memory.timings == old @memory.timings
-      and (@memory.stance == old @memory.stance
-        or not is_shut_down(@memory.stance)
-        or (was_plain and @memory.stance is :going_down | :left_off)
-        or is_finished)
-  }
-
-  // Each reading is counted, and only a press starts the counts again.
+  // Each reading is counted. Only a press starts the counts again, and it gives up on the boot.
+  claim @watch.latest == reading
   claim if presses(result) {
-    @watch.has_started_over()
+    @watch.has_started_over() and @watch.boot is none
   } else {
     @watch.has_counted(old @watch, reading)
   }
-
-  // A server that's on gets its whole wait. Then the board acts, unless the limit forbids all
-  // that's left to try.
-  spec is_unseen = old @memory.stance is :unaware and not reading.is_on()
-  spec is_watching = not (is_left(old @memory.stance) or is_unseen or reading.is_deliberate())
-  spec is_overdue = is_watching and waits.is_overdue(old @memory, old @watch, reading)
-  claim if reading.is_on() and revives(result) { is_overdue }
-  claim if reading.is_on() and is_overdue and not revives(result) {
-    @memory.stance is :at_limit
-      and @memory.tried.reset
-      and not (@memory.cuts.has_room(@memory.clock) and @memory.starts.has_room(@memory.clock))
-  }
-
-  // One that has lost power is switched on after 30 seconds, if the limit allows.
-  claim if not reading.is_on() {
-    presses(result)
-      == (is_watching
-        and reading.code != 0
-        and (old @watch).quiet_with(reading) >= 30
-        and (old @memory.starts).has_room(@memory.clock))
-  }
-
-  // It doesn't press anything else on a server that's off.
-  claim (result?.event is some(:powered_on | :power_restored))
-    == (presses(result) and not reading.is_on())
-
-  // No remedy comes while a server's heart beats, or takes it down unless it can be started.
-  claim if reading.is_on() and reading.stage() is :running and reading.heartbeat {
-    not revives(result)
-  }
-
-  claim if result?.event is some(:asked | :cut) { @memory.starts.has_room(@memory.clock) }
-
-  // A disk check is only interrupted after an hour in which it has shown no progress.
-  claim @watch.quiet <= old @watch.quiet + 1
-  claim @watch.latest == reading
-  claim if reading.is_on() and reading.stage() is :disk_check {
-    if watch.check_shows_progress(old @watch.latest, reading) {
-      @watch.quiet == 0 and not presses(result)
-    } else if presses(result) {
-      old @watch.quiet + 1 >= 3600
-    } else {
-      true
-    }
-  }
-
-  // A deliberate shutdown is never undone, even once the signs of it have gone.
-  claim if reading.is_deliberate() or (is_shut_down(old @memory.stance) and not reading.is_on()) {
-    not revives(result) and @memory.stance == if reading.is_on() { :going_down } else { :left_off }
-  }
-
-  // Nor is it undone while the server stays on, unless that ends in health, or the button's latch
-  // shows that it was off between two readings. A board that has just restarted has seen neither.
-  spec is_steady = reading.heartbeat and (old @watch).steady_with(reading) >= 300
-  spec was_latched = old @watch.latest is some(last) and last.pressed_by_hand
-  claim if is_unfinished(old @memory.stance) and reading.is_on() {
-    not revives(result)
-      and (is_unfinished(@memory.stance)
-        or (@memory.stance is :watching and (is_steady or was_latched)))
-  }
-
-  // One that's found booting or running instead has restarted on its way down.
-  spec had_come_back = old @memory.stance is :came_back | :finishing
-  spec has_crashed = old @memory.stance is :going_down
-    and not was_latched
-    and not reading.is_deliberate()
-    and reading.is_on()
-    and reading.code < 0xF0
-  claim (result?.event is some(:came_back)) == (has_crashed and not finishes(result))
-
-  claim if reading.code == 0 and not reading.is_on() { not presses(result) }
-
-  // A board that has lost its memory leaves a server that it finds off, and goes on leaving it for
-  // as long as it's off. It says why, unless there are signs of a shutdown or an outage.
-  claim if not reading.is_on() and (old @memory.stance is :unaware or is_left(old @memory.stance)) {
-    not presses(result) and is_left(@memory.stance)
-  }
-
-  claim (result?.event is some(:off_after_loss))
-    == (is_unseen and reading.code != 0 and not reading.is_deliberate())
-
-  // The board leaves a server for no other reason, and watches it again once it's back on.
-  claim @memory.stance is not :unaware
-  claim if is_watching and (reading.is_on() or reading.code != 0) { not is_left(@memory.stance) }
-
-  claim if not is_watching and not reading.is_deliberate() {
-    is_back = reading.is_on() and (reading.code < 0xF0 or old @memory.stance is :found_off)
-    @memory.stance == match old @memory.stance {
-      :unaware => :found_off
-      :going_down | :came_back | :finishing if not reading.is_on() => :left_off
-      :came_back | :finishing if is_steady => :watching
-      :came_back | :finishing => if finishes(result) { :finishing } else { old @memory.stance }
-      _ if has_crashed => if finishes(result) { :finishing } else { :came_back }
-      else => if is_back { :watching } else { old @memory.stance }
-    }
-  }
-
-  // A shutdown's hour begins with its entry, or the board's first reading. It runs while the server
-  // is on, and only the command, given again to a server that came back, begins it anew.
-  // The disk check that's running when the hour is up earns ten minutes from its end. No other
-  // does.
-  spec is_in_check = 0x60 <= reading.code <= 0xCF
-  spec left = match old @countdown {
-    _ if not reading.is_on() => none
-    _ if had_come_back and reading.code >= 0xF8 => some(Countdown.hour(3600))
-    some(running) if is_unfinished(old @memory.stance) => match running {
-      :hour(0 | 1) => if is_in_check { :checking } else { :over }
-      :hour(seconds) => :hour(seconds - 1)
-      :checking => if is_in_check { :checking } else { :reprieve(600) }
-      :reprieve(0 | 1) | :over => :over
-      :reprieve(seconds) => :reprieve(seconds - 1)
-    }
-    else => if had_come_back or has_crashed or reading.is_deliberate() { :hour(3600) } else { none }
-  }
-
-  claim @countdown
-    == if finishes(result) or not is_unfinished(@memory.stance) { none } else { left }
-
-  // Then the power is cut, as soon as those minutes, a disk check and the limit allow.
-  claim finishes(result)
-    == (is_unfinished(@memory.stance)
-      and left is some(:checking | :over)
-      and not (is_in_check and (old @watch).quiet_with(reading) < 3600)
-      and (old @memory.cuts).has_room(@memory.clock))
-
-  // That never strikes a server that the board is watching, or cuts a shutdown short. Nor does it
-  // leave the board owing a power-on, or begin an incident.
-  claim if finishes(result) {
-    reading.is_on()
-      and is_unfinished(old @memory.stance)
-      and old @countdown is some(:hour(0 | 1) | :checking | :reprieve(0 | 1) | :over)
-      and @memory.stance is :going_down | :finishing
-      and @memory.incidents.count == old @memory.incidents.count
-  }
-
-  // What has been tried is remembered until the server is healthy or its owner shuts it down.
-  spec is_healthy = is_watching and is_steady
-  claim if reading.is_deliberate() or is_healthy {
-    @memory.tried == Tried {}
-  } else if revives(result) {
-    @memory.tried != Tried {}
-      and @memory.tried.asking == (old @memory.tried.asking or result?.event is some(:asked))
-      and @memory.tried.reset
-        == (old @memory.tried.reset or (result is some(entry) and resets(entry.event)))
-  } else {
-    @memory.tried == old @memory.tried
-  }
-
-  // An incident ends with five minutes of health or a new shutdown, and with nothing else.
-  claim if (old @memory.incidents).open() is not none {
-    is_new_shutdown = @memory.stance is :going_down | :left_off
-      and not was_plain
-      and not (finishes(result) or is_finished)
-    (@memory.incidents.open() is none) == (is_healthy or is_new_shutdown)
-      and (result?.event is some(:recovered)) == is_healthy
-  }
-
-  // Asking and resetting are each tried once, and nothing rougher comes before a reset. The third
-  // reset for a lost heartbeat selects the other image too, and leaves the later remedies untried.
-  spec is_third = reading.stage() is :running and old @heartbeat_resets >= 2
-  claim match result?.event {
-    some(:asked) => reading.stage() is :running and not old @memory.tried.asking
-    some(:reset) => not old @memory.tried.reset and not is_third
-    some(:cut) => old @memory.tried.reset
-    some(:chose_spare | :chose_main) => {
-      old @memory.tried.reset
-        or (is_third and @memory.tried == Tried { ..old @memory.tried, reset: true })
-    }
-    else => true
-  }
-
-  // That count begins again with a change of image, a shutdown or 30 minutes of steady heartbeat.
-  spec has_lasted = is_healthy and (old @watch).steady_with(reading) >= 1800
-  claim @heartbeat_resets == match result?.event {
-    some(:reset) if reading.stage() is :running => old @heartbeat_resets + 1
-    some(:chose_spare | :chose_main) => 0
-    else => if reading.is_deliberate() or has_lasted { 0 } else { old @heartbeat_resets }
-  }
-
-  // The image stays selected until it fails or the owner shuts the server down.
-  claim match result?.event {
-    some(:chose_spare) => old @memory.image is :main and @memory.image is :spare
-    some(:chose_main) => old @memory.image is :spare and @memory.image is :main
-    else => @memory.image == if reading.is_deliberate() { :main } else { old @memory.image }
-  }
-
-  // The timings only change after five minutes of health, and giving up on a boot discards its own.
-  claim if @memory.timings != old @memory.timings {
-    old @watch.steady + 1 >= 300
-      and reading.heartbeat
-      and reading.is_on()
-      and reading.stage() is :running
-      and old @watch.boot is not none
-  }
-
-  // They're only learned from the main image, and only once from each boot.
-  claim if @memory.timings != old @memory.timings {
-    is_healthy and old @memory.image is :main and @watch.boot is none
-  }
-
-  claim if @watch.boot is not none { @watch.has_timed(old @watch, reading) }
-
-  claim if old @watch.boot is some(boot) {
-    every i in 0..4 {
-      is_between(@memory.timings.laps[i], (old @memory.timings).laps[i], boot.laps[i])
-    }
-  }
-
-  claim @watch.steady <= old @watch.steady + 1
-  claim if presses(result) { @watch.boot is none }
 
   // Each cut and each power-on is within its allowance and is charged to it. Nothing else changes
   // an allowance, and the clock gains one second.
@@ -536,15 +296,6 @@ fn Board.decide(edit self, reading: Reading) -> Entry? {
   @memory.incidents.record(entry, @memory.image)
   entry
 }
-
-// The owner has shut the server down, and the board hasn't seen it off since.
-spec fn is_unfinished(stance: Stance) -> Bool { stance is :going_down | :came_back | :finishing }
-
-spec fn is_shut_down(stance: Stance) -> Bool { is_unfinished(stance) or stance is :left_off }
-
-spec fn is_left(stance: Stance) -> Bool { is_shut_down(stance) or stance is :found_off }
-
-spec fn is_between(x: Int, a: Int, b: Int) -> Bool { min(a, b) <= x <= max(a, b) }
 
 spec fn is_charged(earlier: Allowance, later: Allowance, now: Time, is_used: Bool) -> Bool {
   if is_used { earlier.has_room(now) and later == earlier.spent(now) } else { later == earlier }

@@ -1,5 +1,5 @@
-// README.md's table of waits, for the claims in board.stet. None of this is built. It has its own
-// numbers and calls none of the code that decides, so that a slip there can't change both.
+// README.md's table of waits, for the claims in board/rules.stet. None of this is built. It has its
+// own numbers and calls none of the code that decides, so that a slip there can't change both.
 import ./memory { Memory, Tried }
 import ./signals { Reading }
 import ./watch { Watch }

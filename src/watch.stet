@@ -140,16 +140,14 @@ pub fn Watch.observe(edit self, reading: Reading) {
   claim @latest == reading
   claim @has_counted(old self, reading)
 
-  // `quiet` never overstates how long a disk check has been still.
-  claim @quiet <= old @quiet + 1
+  // A disk check that shows progress never counts as still.
   claim if reading.is_on()
       and reading.stage() is :disk_check
       and check_shows_progress(old @latest, reading) {
     @quiet == 0
   }
 
-  // Nor does `steady` overstate how long the server has been up.
-  claim @steady <= old @steady + 1
+  // Nor does a server count as steady unless it's running, with a recent heartbeat.
   claim if @steady > 0 {
     reading.is_on() and reading.stage() is :running and @quiet <= 30
   }
