@@ -19,11 +19,6 @@ import ./watch { Symptom, Watch }
 // The clock is saved this often, so a restart sets it back by less than this.
 const checkpoint_interval = 10 * 60
 
-// An image gets this many plain resets for a lost heartbeat, unless it stays up for
-// `lasting_health`.
-const max_heartbeat_resets = 2
-const lasting_health = 30 * 60
-
 pub type Board {
   pub readonly memory: Memory,
   watch: Watch = Watch.new(),
@@ -366,7 +361,7 @@ fn Board.close_case(edit self, reading: Reading) -> Entry? {
   @memory.tried = Tried {}
   @memory.stance = :watching
   @excused.fill(false)
-  if @watch.steady >= lasting_health { @heartbeat_resets = 0 }
+  if @watch.steady >= remedy.lasting_health { @heartbeat_resets = 0 }
 
   boot = @watch.take_boot() else {
     return if had_trouble { @entry(:recovered, reading) } else { none }
@@ -385,22 +380,16 @@ fn Board.excuse(edit self, reading: Reading, symptom: Symptom) -> Entry? {
 fn Board.intervene(edit self, reading: Reading, symptom: Symptom) -> Entry? {
   now = @memory.clock
   room = Room { to_cut: @memory.cuts.has_room(now), to_start: @memory.starts.has_room(now) }
-  chosen = remedy.choose(reading.stage(), symptom, @memory.tried, room)
+  chosen = remedy.choose(reading.stage(), symptom, @memory.tried, @heartbeat_resets, room)
   event: Event = match chosen {
     :wait => return @wait_for_limit(@entry(:at_limit, reading, symptom, @watch.quiet))
     :ask => :asked
-    :reset if reading.stage() is not :running => :reset
-    :reset if @heartbeat_resets < max_heartbeat_resets => {
-      @heartbeat_resets += 1
-      :reset
-    }
+    :reset => :reset
     :cut => {
       @memory.cuts = @memory.cuts.spent(now)
       :cut
     }
-    // A reset that changes the image too still only counts as a reset in what has been tried.
-    :reset | :other_image => {
-      @heartbeat_resets = 0
+    :third_reset | :other_image => {
       @memory.image = if @memory.image is :main { :spare } else { :main }
       if @memory.image is :spare { :chose_spare } else { :chose_main }
     }
@@ -408,6 +397,7 @@ fn Board.intervene(edit self, reading: Reading, symptom: Symptom) -> Entry? {
 
   entry = @entry(event, reading, symptom, @watch.quiet)
   @memory.tried = remedy.with_attempt(@memory.tried, chosen)
+  @heartbeat_resets = remedy.heartbeat_resets_after(@heartbeat_resets, chosen, reading.stage())
   @memory.stance = if chosen is :ask | :cut { :cycling } else { :watching }
   @start_over()
   entry
