@@ -27,8 +27,8 @@ pub fn describe(entry: Entry) -> Text {
     :power_restored => "The server was off, and nobody had shut it down. Switched it on."
     :at_limit if entry.symptom is none => "The server was off. {at_limit}"
     :at_limit => at_limit
-    :left_off => "Someone shut the server down on purpose. Left it alone."
-    :found_off => "The server was off after an outage, perhaps on purpose. Left it alone."
+    :shut_down => "Someone shut the server down on purpose. Left it alone."
+    :off_after_outage => "The server was off after an outage, perhaps on purpose. Left it alone."
     :off_after_loss => "The server was off when the board lost its memory. Left it alone."
     :resumed => "The server was on again. Went back to watching it."
     :came_back => "The server restarted instead of switching off. Left it alone unless it stays up."

@@ -182,7 +182,7 @@ pub fn Board.tick(edit self) -> Entry? {
     if finishes(result) and last Wires.read returned reading and not reading.is_on() {
       self == Board {
         ..board,
-        memory: left_off(board.memory),
+        memory: with_server_seen_off(board.memory),
         watch: @watch,
         has_stood_down: @has_stood_down,
       }
@@ -199,7 +199,9 @@ pub fn Board.tick(edit self) -> Entry? {
   claim before storage.save(state) {
     any Board.decide(board, _) returned decision {
       state == board.memory
-        or (finishes(decision) and Wires.hold_power called and state == left_off(board.memory))
+        or (finishes(decision)
+          and Wires.hold_power called
+          and state == with_server_seen_off(board.memory))
     }
   }
 
@@ -241,7 +243,7 @@ spec fn is_saved(board: Board) -> Bool {
   last storage.save(state) returned true and state == board.memory
 }
 
-spec fn left_off(state: Memory) -> Memory { Memory { ..state, stance: :left_off } }
+spec fn with_server_seen_off(state: Memory) -> Memory { Memory { ..state, stance: :seen_off } }
 
 spec fn cuts_power(event: Event) -> Bool { event is :cut | :finished_shutdown }
 
@@ -323,7 +325,7 @@ fn Board.respond(edit self, previous: Reading?, reading: Reading) -> Entry? {
     :slow(symptom) => @excuse(reading, symptom)
     :stuck(symptom) => @intervene(reading, symptom)
     :off => @power_on(reading)
-    :unexplained => @leave_off(reading)
+    :off_after_outage => @leave_off(reading)
     :shut_down => never  // That's a sign of a shutdown, which was followed above.
   }
 }
@@ -331,7 +333,7 @@ fn Board.respond(edit self, previous: Reading?, reading: Reading) -> Entry? {
 // Leaves a server that's off, since the signs of a shutdown may have been wiped or forgotten.
 fn Board.leave_off(edit self, reading: Reading) -> Entry {
   @memory.stance = :found_off
-  @entry(if reading.code == signals.no_code { :found_off } else { :off_after_loss }, reading)
+  @entry(if reading.code == signals.no_code { :off_after_outage } else { :off_after_loss }, reading)
 }
 
 // Goes back to watching a server that the board had left alone.

@@ -58,7 +58,7 @@ test "only a boot that ends in health is learned" {
 
 test "a deliberate shutdown is remembered until the server is seen on again" {
   var board = start().0
-  expect board.see(on(0xF8), 1000) == [:left_off]
+  expect board.see(on(0xF8), 1000) == [:shut_down]
   board = start().0
   expect board.see(off(0xE0), 1000) == []
   expect board.see(on(0x01), 1) == [:resumed] and Wires.presses == []
@@ -68,12 +68,12 @@ test "a deliberate shutdown is remembered until the server is seen on again" {
 test "the codes of a reboot don't end a deliberate shutdown, since they may be part of it" {
   var board = start().0
   expect board.see(on(0xF8), 1) + board.see(on(0xF0), 1000) + board.see(off(0xF7), 1000)
-    == [:left_off]
+    == [:shut_down]
 }
 
 test "a server that's off for no known reason is left off" {
   var board = start().0
-  expect board.see(off(signals.no_code), 1000) == [:found_off] and Wires.presses == []
+  expect board.see(off(signals.no_code), 1000) == [:off_after_outage] and Wires.presses == []
 }
 
 test "a board that can't save presses nothing" {
@@ -94,10 +94,10 @@ test "a board whose memory is damaged waits a day before it switches anything on
 test "after a lost memory and a restart, signs of a shutdown or an outage make their own entries" {
   (reading, events) = each(
     (off(0xE0), [Event.off_after_loss]),
-    (off(0xFF), [Event.left_off]),
-    (Reading { ..off(0xE0), pressed_by_hand: true }, [Event.left_off]),
-    (off(signals.no_code), [Event.found_off]),
-    (on(0xF8), [Event.left_off]),
+    (off(0xFF), [Event.shut_down]),
+    (Reading { ..off(0xE0), pressed_by_hand: true }, [Event.shut_down]),
+    (off(signals.no_code), [Event.off_after_outage]),
+    (on(0xF8), [Event.shut_down]),
   )
 
   Eeprom.bytes.fill(0)

@@ -22,8 +22,8 @@ pub type Event =
   | powered_on
   | power_restored
   | at_limit
-  | left_off
-  | found_off
+  | shut_down
+  | off_after_outage
   | resumed
   | came_back
   | finished_shutdown

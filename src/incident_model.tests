@@ -8,7 +8,7 @@ pub data Logged { entry: Entry, image: Image }
 
 const resets: [Event] = [:reset, :chose_spare, :chose_main]
 const power_ons: [Event] = [:powered_on, :power_restored]
-const other_causes: [Event] = [:asked, :cut, :at_limit, :found_off, :off_after_loss]
+const other_causes: [Event] = [:asked, :cut, :at_limit, :off_after_outage, :off_after_loss]
 
 fn is_cause(line: Logged) -> Bool {
   event = line.entry.event
@@ -24,7 +24,7 @@ fn sum_up(lines: [Logged]) -> Incident {
   ending: Ending = match (last.entry.event, last.image) {
     (:recovered, :main) => :healthy_on_main
     (:recovered, :spare) => :healthy_on_spare
-    (:left_off, _) => :shut_down
+    (:shut_down, _) => :shut_down
     else => :open
   }
 
@@ -46,7 +46,7 @@ fn every_incident(log: [Logged]) -> List<Incident> {
   var all = List<Incident>(), rest = log
   while rest.find_where(line => is_cause(line)) is some(first) {
     rest = rest[first..]
-    last = rest.find_where(line => line.entry.event is :recovered | :left_off) else rest.size - 1
+    last = rest.find_where(line => line.entry.event is :recovered | :shut_down) else rest.size - 1
     all.push(sum_up(rest[..last + 1]))
     rest = rest[last + 1..]
   }

@@ -99,7 +99,7 @@ pub fn Incidents.record(edit self, entry: Entry, image: Image) {
   latest.counts.add(entry.event)
   latest.ending = match entry.event {
     :recovered => if image is :main { :healthy_on_main } else { :healthy_on_spare }
-    :left_off => :shut_down
+    :shut_down => :shut_down
     else => return
   }
 
@@ -123,10 +123,10 @@ pub fn Incidents.without_finished(self) -> Incidents {
 table begins_incident(event: Event) -> Bool {
   :asked or :reset or :cut or :chose_spare or :chose_main => true
   :powered_on or :power_restored                          => true
-  :at_limit or :found_off or :off_after_loss              => true
+  :at_limit or :off_after_outage or :off_after_loss       => true
   :first_start or :restarted or :memory_lost              => false
   :booted or :recovered or :waited                        => false
-  :left_off or :resumed or :came_back                     => false
+  :shut_down or :resumed or :came_back                    => false
   :finished_shutdown                                      => false
 }
 
@@ -166,7 +166,7 @@ pub spec fn Incidents.follows(self, earlier: Incidents, entry: Entry, image: Ima
 
   is_press = entry.event is :asked | :reset | :cut | :chose_spare | :chose_main
     or entry.event is :powered_on | :power_restored
-  if not (is_press or entry.event is :at_limit | :found_off | :off_after_loss) {
+  if not (is_press or entry.event is :at_limit | :off_after_outage | :off_after_loss) {
     return self == earlier
   }
 
@@ -179,7 +179,7 @@ pub spec fn Incidents.follows(self, earlier: Incidents, entry: Entry, image: Ima
 }
 
 spec fn time_ended_by(incident: Incident, entry: Entry) -> Int {
-  if entry.event is :recovered | :left_off { entry.at - incident.cause.at } else { 0 }
+  if entry.event is :recovered | :shut_down { entry.at - incident.cause.at } else { 0 }
 }
 
 // The shortest but for the first, and the older on a tie. It's past the end if there's room.
@@ -200,7 +200,7 @@ spec fn Incident.follows(self, was: Incident, entry: Entry, image: Image) -> Boo
       == tally(was.counts.image_changes, event is :chose_spare | :chose_main)
     and (@ending is :healthy_on_main) == (event is :recovered and image is :main)
     and (@ending is :healthy_on_spare) == (event is :recovered and image is :spare)
-    and (@ending is :shut_down) == (event is :left_off)
+    and (@ending is :shut_down) == (event is :shut_down)
     and (@ending is :open or @length == entry.at - was.cause.at)
 }
 

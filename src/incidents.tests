@@ -71,7 +71,7 @@ test "the counts stop at their limits, and the time goes on" {
 
 test "one incident can last for the whole of the clock" {
   var found = Incidents {}
-  found.record(Entry { at: 0, event: :found_off }, :main)
-  found.record(Entry { at: u32.max_value(), event: :left_off }, :main)
+  found.record(Entry { at: 0, event: :off_after_outage }, :main)
+  found.record(Entry { at: u32.max_value(), event: :shut_down }, :main)
   expect found.slots[0].length == u32.max_value() and found.finished_time == u32.max_value()
 }

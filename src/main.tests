@@ -76,9 +76,9 @@ test "history says when the memory is blank or damaged" with scenarios {
   })
 }
 
-test "an older file opens with its latest 16 entries, and the rest as it was" with scenarios {
+test "a version 1 file opens with its latest 16 entries, and the rest as it was" with scenarios {
   with_tool(() => {
-    write_file("chip", old_files.in_trouble())
+    write_file("chip", old_files.version_1_in_trouble())
     lines = run_command("history chip").stdout.lines().map(line => "{line}")
     expect lines[1] == "  (Only the latest 16 entries are kept.)"
     expect lines[2].starts_with(" 0d 05:21:49  No progress in the start of services (code 0xd7)")
@@ -95,9 +95,9 @@ test "an older file opens with its latest 16 entries, and the rest as it was" wi
       """
     expect run_command("run trip -e chip").stdout.contains("Power-ons: 0.")
 
-    write_file("chip", old_files.shut_down())
+    write_file("chip", old_files.version_1_shut_down())
     expect run_command("incidents chip").stdout == "No incidents.\n"
-    expect read_file_bytes("chip") == old_files.shut_down()
+    expect read_file_bytes("chip") == old_files.version_1_shut_down()
     expect run_command("run - -e chip", input: "0s trip").stdout.contains("The server is off.")
   })
 }
@@ -193,9 +193,9 @@ test "clearing prints the report, and leaves only the open incident" with scenar
   })
 }
 
-test "clearing an older file keeps its history, its limit and its shutdown" with scenarios {
+test "clearing a version 1 file keeps its history, its limit and its shutdown" with scenarios {
   with_tool(() => {
-    write_file("chip", each(old_files.in_trouble(), old_files.shut_down()))
+    write_file("chip", each(old_files.version_1_in_trouble(), old_files.version_1_shut_down()))
     earlier = run_command("history chip")
     expect run_command("incidents chip --clear") == CommandResult { stdout: "No incidents.\n" }
     expect run_command("history chip") == earlier
@@ -361,7 +361,7 @@ test "a second tap doesn't put off the cut, and the next start is watched" with 
   })
 }
 
-test "a server that restarted instead of switching off is cut too" with scenarios {
+test "a server that came back is cut too" with scenarios {
   with_tool(() => {
     lines = "1h loop main halting; 1h break main kernel; 1h shutdown; 5h end"
     expect timeline(lines) == """
@@ -444,9 +444,9 @@ test "a board that restarts begins a shutdown's hour again" with scenarios {
   })
 }
 
-test "a shutdown that an earlier program left unfinished gets a whole hour" with scenarios {
+test "an unfinished shutdown in an early version 2 file gets a whole hour" with scenarios {
   with_tool(() => {
-    write_file("chip", old_files.came_back())
+    write_file("chip", old_files.early_version_2_came_back())
     earlier = run_command("incidents chip")
     expect earlier.stdout.starts_with("Incidents: 1, lasting 6m in all.")
     expect timeline("0s hang kernel").contains("0d 01:00:01  board   The server was still on 1h")
@@ -454,16 +454,16 @@ test "a shutdown that an earlier program left unfinished gets a whole hour" with
   })
 }
 
-test "a plain shutdown in an older file counts as seen off" with scenarios {
+test "a plain shutdown in a version 1 file counts as seen off" with scenarios {
   with_tool(() => {
-    write_file("chip", old_files.shut_down())
+    write_file("chip", old_files.version_1_shut_down())
     lines = timeline("0s hang kernel")
     expect lines.contains("0d 00:00:01  board   The server was on again.")
     expect lines.contains("The server is running the main image.")
   })
 }
 
-test "a brownout as the server restarts on its way down doesn't undo the shutdown" with scenarios {
+test "a brownout as the server comes back doesn't undo the shutdown" with scenarios {
   with_tool(() => {
     lines = "1h loop main halting; 1h break main kernel; 1h shutdown; 1h1s brownout 0; 5h end"
     expect timeline(lines) == """

@@ -22,6 +22,10 @@
 //      250     2  unused
 //
 // Version 1 is still read. It has no incidents, and its history's 26 slots fill their place.
+//
+// An early version 2 file has the layout above, but is from before the stances `going_down` and
+// `unaware`. Like version 1, it has `seen_off` for a shutdown that's still going down, and nothing
+// to show that a board which lost its memory has yet to see the server on.
 must not panic
 
 import ./allowance { Allowance, Time }
@@ -34,8 +38,7 @@ pub const record_size = 252
 pub type Record = [u8; record_size]
 
 const version = 2
-const old_version = 1
-const old_capacity = 26
+const version_1_capacity = 26
 const slots_offset = 44
 const incidents_offset = 178
 const incident_size = 18
@@ -56,20 +59,20 @@ pub type Stance =
   | watching
   | cycling     // the board has tried to take the server down, and means to start it again
   | at_limit    // it's waiting for the limit on power cycles
-  | left_off    // a person shut the server down, and the board has seen it off
-  | found_off   // the server is off, and the board can't tell why
+  | seen_off    // a person shut the server down, and the board has seen it off
+  | found_off   // the board found it off after an outage or a lost memory, and can't tell why
   | came_back   // a person shut the server down, but it restarted instead of switching off
   | finishing   // it came back, and the board has saved a cut but hasn't yet seen it go off
   | going_down  // a person shut the server down, and the board hasn't yet seen how that ends
-  | unaware     // the board has lost its memory, and hasn't yet looked at the server
+  | unaware     // the board has lost its memory, and hasn't seen the server on or off since
 
 // The owner has shut the server down, and the board hasn't gone back to watching it.
-pub fn Stance.is_shut_down(self) -> Bool { @is_unfinished() or self is :left_off }
+pub fn Stance.is_shut_down(self) -> Bool { @is_unfinished() or self is :seen_off }
 
 // Nor has the board seen the server off since.
 pub fn Stance.is_unfinished(self) -> Bool { self is :going_down or @has_come_back() }
 
-// The server restarted instead of switching off.
+// The server came back, whether or not the board has since saved a cut.
 pub fn Stance.has_come_back(self) -> Bool { self is :came_back | :finishing }
 
 pub data Memory {
@@ -123,17 +126,17 @@ pub fn Memory.encode(self) -> Record {
 // Returns none if any field is out of its range.
 pub fn Memory.decode(record: Record) -> Memory? {
   claim if result is some(decoded) {
-    is_laid_out(record, decoded) or was_laid_out(record, decoded)
+    is_laid_out(record, decoded) or is_laid_out_as_version_1(record, decoded)
   }
 
   claim every saved: Memory {
-    if is_laid_out(record, saved) or was_laid_out(record, saved) { result == saved }
+    if is_laid_out(record, saved) or is_laid_out_as_version_1(record, saved) { result == saved }
   }
 
-  if record[0] != version and record[0] != old_version { return none }
-  is_old = record[0] == old_version
+  is_version_1 = record[0] == 1
+  if record[0] != version and not is_version_1 { return none }
   clock = try Time.of(record.load_le32(4))
-  kept = if is_old { Incidents {} } else { try incidents_in(record) }
+  kept = if is_version_1 { Incidents {} } else { try incidents_in(record) }
   if not kept.fit_before(clock) { return none }
 
   flags = record[1]
@@ -150,7 +153,7 @@ pub fn Memory.decode(record: Record) -> Memory? {
     },
     image: if has_bit(flags, 5) { :spare } else { :main },
     stance: try Stance.all.get(record[2]),
-    history: try if is_old { old_history_in(record) } else { history_in(record) },
+    history: try if is_version_1 { version_1_history_in(record) } else { history_in(record) },
     incidents: kept,
   }
 
@@ -173,25 +176,26 @@ fn history_in(record: Record) -> History? {
 }
 
 // Keeps as many of the latest entries as now fit.
-fn old_history_in(record: Record) -> History? {
-  claim if result is some(found) { has_old_history(record, found) }
+fn version_1_history_in(record: Record) -> History? {
+  claim if result is some(found) { has_version_1_history(record, found) }
   claim every saved: History {
-    if has_old_history(record, saved) { result == saved }
+    if has_version_1_history(record, saved) { result == saved }
   }
 
   next = Int(record[3] & 0x7F)
-  if next >= old_capacity { return none }
-  kept = min(if has_bit(record[3], 7) { old_capacity } else { next }, history.capacity)
+  if next >= version_1_capacity { return none }
+  kept = min(if has_bit(record[3], 7) { version_1_capacity } else { next }, history.capacity)
   var ring = History { next: kept % history.capacity, is_full: kept == history.capacity }
   for slot in 0..kept {
-    ring.slots[slot] = try entry_at(record, (next - kept + slot + old_capacity) % old_capacity)
+    ring.slots[slot] =
+      try entry_at(record, (next - kept + slot + version_1_capacity) % version_1_capacity)
   }
 
   ring
 }
 
 fn entry_at(record: Record, slot: Int) -> Entry? {
-  require 0 <= slot < old_capacity
+  require 0 <= slot < version_1_capacity
 
   Entry.unpack(record.load_le64(slots_offset + slot * history.entry_size))
 }
@@ -222,10 +226,10 @@ spec fn is_laid_out(record: Record, memory: Memory) -> Bool {
 }
 
 // The same for version 1, of which only the latest 16 entries are kept.
-spec fn was_laid_out(record: Record, memory: Memory) -> Bool {
+spec fn is_laid_out_as_version_1(record: Record, memory: Memory) -> Bool {
   record[0] == 1
     and has_settings(record, memory)
-    and has_old_history(record, memory.history)
+    and has_version_1_history(record, memory.history)
     and memory.incidents == Incidents {}
 }
 
@@ -251,7 +255,7 @@ spec fn has_history(record: Record, ring: History) -> Bool {
   }
 }
 
-spec fn has_old_history(record: Record, ring: History) -> Bool {
+spec fn has_version_1_history(record: Record, ring: History) -> Bool {
   next = Int(record[3] & 0x7F)
   size = if has_bit(record[3], 7) or next >= 16 { 16 } else { next }
   next < 26 and ring.next == size % 16 and ring.is_full == (size == 16) and every i in 0..16 {

@@ -1,4 +1,4 @@
-// EEPROM files that earlier programs wrote. The first two have version 1 of the layout.
+// EEPROM files that earlier programs wrote. src/memory.stet says how the versions differ.
 import codec
 
 fn both_copies(lines: [Text]) -> List<u8> {
@@ -7,7 +7,7 @@ fn both_copies(lines: [Text]) -> List<u8> {
 }
 
 // A full history, the spare image, no power cycles left, and a server that's still dead.
-pub fn in_trouble() -> List<u8> {
+pub fn version_1_in_trouble() -> List<u8> {
   both_copies([
     "013e008288a3010034d002008cee0200a8f3020053d00200abee0200c7f30200130004000c00190000000000",
     "28a2010028d7580247a201000bd70000830e000045e07800931c000026e078000b1d000027e07800731e0000",
@@ -19,7 +19,7 @@ pub fn in_trouble() -> List<u8> {
 }
 
 // From `1m reboot; 1h trip; 2h shutdown; 3h end`.
-pub fn shut_down() -> List<u8> {
+pub fn version_1_shut_down() -> List<u8> {
   both_copies([
     "01000305302a00000000000000000000000000000000000000000000ae5f0100130004000c00190000000000",
     "0000000000000100b301000003e03d002e0e00000ce00000960f000004e03c00201c00000ef8000000000000",
@@ -32,7 +32,7 @@ pub fn shut_down() -> List<u8> {
 
 // From before the board finished shutdowns:
 // `1h trip; 2h loop main halting; 2h break main kernel; 2h shutdown; 5h end`.
-pub fn came_back() -> List<u8> {
+pub fn early_version_2_came_back() -> List<u8> {
   both_copies([
     "02000505504600000000000000000000000000000000000000000000ae5f0100130004000c00190000000000",
     "00000000000001002e0e00000ce00000960f000004e03c00201c00000ef80000281c00001101000000000000",

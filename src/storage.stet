@@ -49,8 +49,8 @@ fn contents_of(first: Block, second: Block) -> Contents {
 }
 
 // Makes both copies the same as the one that holds `state`, which `load` has just returned, and
-// returns whether they read back. It copies the bytes, since saving a memory that's in an older
-// layout would rewrite the good copy while the other was still spoiled.
+// returns whether they read back. It copies the bytes, since saving a memory that's in version 1 of
+// the layout would rewrite the good copy while the other was still spoiled.
 pub fn mend(state: Memory) -> Bool {
   claim before Eeprom.write(address, byte) {
     any read_block(offset) returned good {

@@ -73,9 +73,9 @@ test "losing power at any byte of a save, and of the next start, leaves the old 
   expect finished > 0  // The loops reach past the last byte of both saves.
 }
 
-test "losing power as an older file is carried on loses nothing, even if it has a spoiled copy" {
+test "losing power as a version 1 file is carried on loses nothing, even if it has a spoiled copy" {
   var original = Chip {}
-  original.bytes.copy_from(each(old_files.in_trouble(), old_files.shut_down()))
+  original.bytes.copy_from(each(old_files.version_1_in_trouble(), old_files.version_1_shut_down()))
   :saved(found) = contents(original) else panic("the file didn't open")
   spoiled: Int? = each(none, 9, 9 + copy_size)
   if spoiled is some(address) { original.bytes[address] ^= 0xFF }

@@ -30,9 +30,9 @@ pub type Verdict =
   | healthy
   | slow(Symptom)
   | stuck(Symptom)
-  | shut_down    // a person is shutting it down, or has
-  | off          // and nobody meant it to stay off
-  | unexplained  // it's off, and an outage has wiped the signs of why
+  | shut_down         // a person is shutting it down, or has
+  | off               // and nobody meant it to stay off
+  | off_after_outage  // it's off, and an outage has wiped the signs of why
 
 // The counts of seconds stop at 65,535, which is beyond every wait.
 pub type Watch {
@@ -234,7 +234,7 @@ pub fn Watch.verdict(self, patience: u16) -> Verdict {
   reading = @latest else return :undecided
   if reading.is_deliberate() { return :shut_down }
   if not reading.is_on() {
-    if reading.code == signals.no_code { return :unexplained }
+    if reading.code == signals.no_code { return :off_after_outage }
     return if @quiet >= off_time { :off } else { :undecided }
   }
 

@@ -162,4 +162,4 @@ expect verdict_when_off(0xE0, 30) == :undecided
 expect verdict_when_off(0xE0, 31) == :off
 expect verdict_when_off(0xF8, 31) == :shut_down
 expect verdict_when_off(0xE0, 31, pressed_by_hand: true) == :shut_down
-expect verdict_when_off(signals.no_code, 31) == :unexplained
+expect verdict_when_off(signals.no_code, 31) == :off_after_outage

@@ -27,7 +27,7 @@ pub proof fn never_undoes_a_shutdown(board: Board, reading: Reading) {
 
   // That holds even once the signs of the shutdown have gone.
   claim if reading.is_deliberate() or (is_shut_down(was) and not reading.is_on()) {
-    not step.revives() and now == if reading.is_on() { :going_down } else { :left_off }
+    not step.revives() and now == if reading.is_on() { :going_down } else { :seen_off }
   }
 
   // It holds while the server stays on, unless that ends in health, or the button's latch shows
@@ -206,7 +206,7 @@ pub proof fn goes_back_to_watching(board: Board, reading: Reading) {
   claim if not step.is_watching() and not reading.is_deliberate() {
     now == match was {
       :unaware => :found_off
-      _ if is_unfinished(was) and not reading.is_on() => :left_off
+      _ if is_unfinished(was) and not reading.is_on() => :seen_off
       _ if has_come_back(was) and step.is_steady_for(300) => :watching
       _ if has_come_back(was) => if step.finishes() { :finishing } else { was }
       _ if step.comes_back() => if step.finishes() { :finishing } else { :came_back }

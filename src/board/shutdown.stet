@@ -2,15 +2,15 @@
 // board presses meanwhile is the cut that finishes a shutdown which has outlasted its hour.
 //
 //   the stance   what ends it                                       the next stance
-//   any          a sign of a shutdown                               going_down, or left_off if it's off
-//   going_down   the server is off                                  left_off
+//   any          a sign of a shutdown                               going_down, or seen_off if it's off
+//   going_down   the server is off                                  seen_off
 //                it's booting or running                            came_back
 //                the same, but the button's latch has cleared       watching
-//   came_back    the server is off                                  left_off
+//   came_back    the server is off                                  seen_off
 //                it has been healthy for five minutes               watching
 //                the board saves a cut                              finishing
 //   finishing    as for came_back, since the cut may not be made
-//   left_off     the server is booting or running                   watching
+//   seen_off     the server is booting or running                   watching
 part of board
 
 // Takes the whole of a second in which the server shows a sign of a shutdown, or is shut down.
@@ -44,14 +44,14 @@ fn Board.see_sign(edit self, reading: Reading) -> Event? {
   @excused.fill(false)
 
   is_new = not @memory.stance.is_shut_down() or @memory.stance.has_come_back()
-  @memory.stance = if reading.is_on() { :going_down } else { :left_off }
-  if is_new { :left_off } else { none }
+  @memory.stance = if reading.is_on() { :going_down } else { :seen_off }
+  if is_new { :shut_down } else { none }
 }
 
 // The history already says that the server is going off, unless it last said that it came back.
 fn Board.see_off(edit self) -> Event? {
-  earlier = replace(edit @memory.stance, :left_off)
-  if earlier is :came_back { :left_off } else { none }
+  earlier = replace(edit @memory.stance, :seen_off)
+  if earlier is :came_back { :shut_down } else { none }
 }
 
 fn Board.see_on(edit self, previous: Reading?, reading: Reading) -> Event? {
@@ -59,7 +59,7 @@ fn Board.see_on(edit self, previous: Reading?, reading: Reading) -> Event? {
   if reading.stage() is :stopping { return none }
 
   // The button's latch only clears when the server is started, so it has been off since then.
-  was_off = @memory.stance is :left_off or (previous is some(last) and last.pressed_by_hand)
+  was_off = @memory.stance is :seen_off or (previous is some(last) and last.pressed_by_hand)
   if @memory.stance.has_come_back() {
     if @watch.is_healthy() { @resume() } else { none }
   } else if was_off {
@@ -128,6 +128,6 @@ fn Board.finish_shutdown(edit self, reading: Reading) -> Entry {
 fn Board.confirm_finish(edit self, reading: Reading) {
   if reading.is_on() { return }
   @watch.replace_latest(reading)
-  @memory.stance = :left_off
+  @memory.stance = :seen_off
   @has_stood_down = not storage.save(@memory)
 }

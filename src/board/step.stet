@@ -29,9 +29,9 @@ spec fn is_unfinished(stance: Stance) -> Bool { stance is :going_down | :came_ba
 spec fn has_come_back(stance: Stance) -> Bool { stance is :came_back | :finishing }
 
 // The owner has shut the server down, and it hasn't come back.
-spec fn is_plain_shutdown(stance: Stance) -> Bool { stance is :going_down | :left_off }
+spec fn is_plain_shutdown(stance: Stance) -> Bool { stance is :going_down | :seen_off }
 
-spec fn is_shut_down(stance: Stance) -> Bool { is_unfinished(stance) or stance is :left_off }
+spec fn is_shut_down(stance: Stance) -> Bool { is_unfinished(stance) or stance is :seen_off }
 
 spec fn is_left_alone(stance: Stance) -> Bool { is_shut_down(stance) or stance is :found_off }
 

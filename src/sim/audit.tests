@@ -29,7 +29,7 @@ type Audit {
   // Whether it then found the server booting or running, and hasn't seen it off or healthy since.
   has_come_back: Bool = false,
   // Whether the board has lost its memory, and hasn't seen the server on since.
-  is_unseen: Bool = false,
+  is_unaware: Bool = false,
   watched_for: Int = 0,
   last_check_progress: Int = -3600,
   last_in_check: Int = -3600,
@@ -161,7 +161,7 @@ fn Audit.has_saved_since(self, clock: Int) -> Bool {
 }
 
 fn Audit.lose_memory(edit self) {
-  @is_unseen = true
+  @is_unaware = true
   @is_going_down = false
   @has_come_back = false
 }
@@ -169,8 +169,8 @@ fn Audit.lose_memory(edit self) {
 // Takes in a reading that the board has had, and so mustn't forget when it restarts.
 fn Audit.follow_reading(edit self, previous: Reading, reading: Reading) {
   // With its memory gone, the board has no sign of a shutdown that ended in a restart.
-  if @is_unseen and reading.is_on() {
-    @is_unseen = false
+  if @is_unaware and reading.is_on() {
+    @is_unaware = false
     if not reading.is_deliberate() { @typed_shutdown = false }
   }
 
@@ -262,7 +262,7 @@ fn Audit.check_persistence(edit self, stage: Stage) {
 
 fn Audit.check_press(edit self, earlier: Presses, is_in_check: Bool) {
   now = @bench.now
-  expect not @is_unseen
+  expect not @is_unaware
 
   // A working check's disks seek at least every four seconds.
   if is_in_check { expect now - @last_check_progress >= 3600 - 4 }
@@ -321,7 +321,7 @@ fn Audit.check_timings(edit self, entry: Entry) {
   @timings = learned
 }
 
-// Once the faults stop, the server comes back, unless the board has good reason to leave it.
+// Once the faults stop, the server is revived, unless the board has good reason to leave it.
 fn Audit.check_revival(edit self) {
   @apply(:defect(:both, none))
   @pass(2 * 86_400)
@@ -332,7 +332,7 @@ fn Audit.check_revival(edit self) {
     or @pressed_button
     or @has_come_back
     or (@bench.chip.is_worn_out and @bench.board?.has_stood_down == true)
-    or (status is :off and (@may_stay_off or @is_unseen))
+    or (status is :off and (@may_stay_off or @is_unaware))
 
   // Nothing stays open once the server is healthy, or has been shut down.
   is_settled = @running_for > 305 or (status is :off and @previous.is_deliberate())
@@ -429,7 +429,7 @@ test "the rules hold in random runs of fast, slow and troubled boots" {
 
 test "the rules hold in random runs of shutdowns that go wrong" {
   set_time_limit(120s)
-  var crashes = 0
+  var comebacks = 0
   for seed in 0..200 {
     var rng = random.new(seed), audit = Audit {}
     audit.pass(10)
@@ -438,7 +438,7 @@ test "the rules hold in random runs of shutdowns that go wrong" {
       audit.apply(:owner([Owner.shutdown, :shutdown, :tap_button][rng.below(3)]))
       for _ in 0..3 {
         audit.pass(rng.below([20, 400, 2000][rng.below(3)]))
-        if audit.has_come_back { crashes += 1 }
+        if audit.has_come_back { comebacks += 1 }
         audit.apply(random_happening(edit rng))
       }
     }
@@ -446,7 +446,7 @@ test "the rules hold in random runs of shutdowns that go wrong" {
     audit.check_revival()
   }
 
-  expect crashes >= 200
+  expect comebacks >= 200
 }
 
 // Shuts the server down, in such a way that it hangs or restarts.
@@ -574,7 +574,7 @@ test "no restart or brownout of the board has it undo a shutdown that it has sav
 
 test "a board that has lost its memory switches on no server that it hasn't since seen on" {
   set_time_limit(120s)
-  var left_off = 0, started = 0
+  var kept_off = 0, started = 0
   for seed in 0..100 {
     var rng = random.new(seed), audit = Audit {}
     audit.pass(10)
@@ -604,11 +604,11 @@ test "a board that has lost its memory switches on no server that it hasn't sinc
     audit.apply(:fault(:trip))
     earlier = audit.starts.size
     audit.check_revival()
-    if audit.is_unseen { left_off += 1 }
+    if audit.is_unaware { kept_off += 1 }
     if audit.starts.size > earlier { started += 1 }
   }
 
-  expect left_off >= 30 and started >= 10
+  expect kept_off >= 30 and started >= 10
 }
 
 test "the incidents are right if the board loses power at any write in five of them" {

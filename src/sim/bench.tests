@@ -48,7 +48,7 @@ test "each wait makes its own entry" {
   expect_story("1h overload 10m; 2h overload 10m", [:waited, :waited])
   expect_story("1h overload 10m; 1h5m shutdown; 2h tap-button; 2h2m overload 10m", [
     :waited,
-    :left_off,
+    :shut_down,
     :resumed,
     :waited,
     :booted,
@@ -70,9 +70,9 @@ test "a server that its owner revives while the board is at its limit has recove
 
 test "five minutes of health ends an incident, even if the board pressed nothing" {
   lines = "1h trip; 1h outage 1m; 2h tap-button"
-  found_off: List<Event> = [:restarted, :found_off, :resumed]
-  expect_story(lines, found_off + [Event.recovered])
-  expect_story("{lines}; 2h3m board-restart", found_off + [Event.restarted, :recovered])
+  outage: List<Event> = [:restarted, :off_after_outage, :resumed]
+  expect_story(lines, outage + [Event.recovered])
+  expect_story("{lines}; 2h3m board-restart", outage + [Event.restarted, :recovered])
   expect played("{lines}; 2h5m end").saved().incidents.open() is not none
 }
 
@@ -212,7 +212,7 @@ test "a deliberate shutdown stands, whatever happens to the board" {
   }
 }
 
-test "a shutdown stands if the server crashes on the way down, and its restart goes wrong" {
+test "a shutdown stands if the server comes back, and that boot goes wrong" {
   trouble = each("1h20s trip", "1h20s hang kernel", "1h2m hang services")
   later = each("3h end", "1h3m board-restart")
   bench = played("1h loop main halting; 1h shutdown; {trouble}; {later}")
@@ -220,13 +220,13 @@ test "a shutdown stands if the server crashes on the way down, and its restart g
   expect bench.server.status() == :off
 }
 
-test "after a crash on the way down, a server is watched again once it's healthy or is started" {
+test "a server that came back is watched again once it's healthy or is started" {
   lines = "1h loop main halting; 1h shutdown"
   rescue: List<Event> = [:asked, :reset, :recovered]
-  expect_story("{lines}; 2h hang kernel", [Event.left_off, :came_back, :resumed, :booted] + rescue)
+  expect_story("{lines}; 2h hang kernel", [Event.shut_down, :came_back, :resumed, :booted] + rescue)
   expect_story(
     "{lines}; 1h20s trip; 2h tap-button; 2h2m hang kernel",
-    [Event.left_off, :came_back, :left_off, :resumed] + rescue,
+    [Event.shut_down, :came_back, :shut_down, :resumed] + rescue,
   )
 }
 
@@ -264,7 +264,7 @@ test "finishing a shutdown needs no power-on" {
 
 test "a hung reboot isn't taken for the shutdown before it, though the board missed the start" {
   lines = "1h shutdown; 2h board-off 2h; 2h10m tap-button; 3h stall stopping; 3h reboot"
-  expect_story(lines, [:left_off, :restarted], :hung)
+  expect_story(lines, [:shut_down, :restarted], :hung)
 }
 
 test "a shutdown isn't finished by a board that can't save, nor for a day by one that's damaged" {
@@ -288,16 +288,16 @@ test "neither a restart nor a tap puts off the cut, even in its last second" {
   }
 }
 
-test "a board that missed the restart on the way down cuts an hour after its first reading" {
+test "a board that missed the server coming back cuts an hour after its first reading" {
   expect finish_times("{comes_back}; 1h7s board-restart") == ["0d 02:00:08"]
   expect finish_times("{comes_back}; 1h8s board-restart") == ["0d 02:00:09"]
   expect finish_times("{comes_back}; 1h1s board-off 1h") == ["0d 03:00:02"]
 }
 
-test "a board that comes back to a reboot's codes still hasn't seen the shutdown end" {
+test "a board that restarts and finds a reboot's codes still hasn't seen the shutdown end" {
   lines =
     "1h loop main halting; 1h shutdown; 1h1s board-off 2m; 1h2m break main kernel; 1h2m reboot"
-  expect_story(lines, [:left_off, :restarted, :came_back, :finished_shutdown], :off)
+  expect_story(lines, [:shut_down, :restarted, :came_back, :finished_shutdown], :off)
 }
 
 test "a shutdown that the board joins midway isn't taken for the one that it saw end" {
@@ -307,7 +307,7 @@ test "a shutdown that the board joins midway isn't taken for the one that it saw
 
 test "a board that has seen the server off remembers that from the same second" {
   lines = "1h {each("shutdown", "tap-button")}; 1h17s board-off 1m; 1h1m tap-button"
-  expect_story(lines, [:left_off, :restarted, :resumed])
+  expect_story(lines, [:shut_down, :restarted, :resumed])
 }
 
 test "a server only goes off first if a reading finds it off" {
@@ -363,7 +363,7 @@ test "losing power at any write as it finishes a shutdown never has the board re
   for writes in 0..200 {
     bench = played("{lines}; 2h brownout {writes}; 4h end")
     expect bench.server.status() == :off and bench.presses == Presses { cuts: 1 }
-    expect bench.events().count(event => event is :left_off) == 1
+    expect bench.events().count(event => event is :shut_down) == 1
     if bench.events().count(event => event is :finished_shutdown) == 2 { lost_cuts += 1 }
     if writes == 199 { expect bench.chip.brownouts.size == 1 }  // That's past the last write.
   }
@@ -409,14 +409,14 @@ test "the owner's shutdown wins over a power-on that the board still owed" {
 
 test "a hung reboot is reset, though the board last saw the server off after an outage" {
   lines = "1h trip; 1h outage 1m; 2h board-off 2h; 2h10m tap-button; 3h stall stopping; 3h reboot"
-  expect_story(lines, [:restarted, :found_off, :restarted, :resumed, :reset, :recovered])
+  expect_story(lines, [:restarted, :off_after_outage, :restarted, :resumed, :reset, :recovered])
 }
 
 test "after the owner's shutdown, the remedies begin again from the gentlest" {
   expect_story("1h hang kernel; 1h7m shutdown; 2h tap-button; 2h2m hang services", [
     :asked,
     :reset,
-    :left_off,
+    :shut_down,
     :resumed,
     :asked,
     :powered_on,

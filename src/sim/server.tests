@@ -69,7 +69,7 @@ test "the signs of a deliberate shutdown last until an outage, and the server st
   expect server.read().code == signals.no_code
 }
 
-test "a server that was on comes back after an outage" {
+test "a server that was on starts by itself after an outage" {
   var server = Server.new()
   server.set_mains(false)
   expect not server.obey(:tap_button)
