@@ -1,9 +1,8 @@
 import random
 import /src/history { Entry, History }
 import /src/incident_model { Logged }
-import /src/memory { Memory }
 import /src/signals { Reading, Stage, Wires }
-import /src/storage { Contents, Eeprom }
+import /src/stories/player { contents_of, memory_of }
 import /src/timings { Timings }
 import ./bench { Bench, Outcome, Presses }
 import ./chip { Chip }
@@ -51,17 +50,8 @@ type Audit {
   history: History = History {},
 }
 
-fn Audit.contents(self) -> Contents {
-  with Eeprom = copy @bench.chip { storage.load() }
-}
-
-fn Audit.saved(self) -> Memory {
-  :saved(state) = @contents() else panic("nothing was saved")
-  state
-}
-
 fn Audit.newest(self) -> Entry {
-  kept = @saved().history
+  kept = memory_of(@bench).history
   kept.get(kept.size() - 1)
 }
 
@@ -94,7 +84,7 @@ fn Audit.pass(edit self, seconds: Int) {
     earlier = @bench.presses
     clock = @bench.board?.memory.clock
     was_awake = clock is not none
-    was_damaged = not was_awake and @contents() is :damaged
+    was_damaged = not was_awake and contents_of(@bench) is :damaged
     outcome = @bench.run_board()
     has_power = outcome.mishap is not some(:lost_power)
     if was_damaged and outcome != Outcome {} { @lose_memory() }
@@ -157,7 +147,7 @@ fn Audit.follow_server(edit self, status: Status, reading: Reading) {
 
 // A save that lost power may have got far enough to count.
 fn Audit.has_saved_since(self, clock: Int) -> Bool {
-  @contents() is :saved(state) and state.clock > clock
+  contents_of(@bench) is :saved(state) and state.clock > clock
 }
 
 fn Audit.lose_memory(edit self) {
@@ -272,7 +262,7 @@ fn Audit.check_press(edit self, earlier: Presses, is_in_check: Bool) {
   expect @cuts.count(time => now - time < 86_400) <= 3
   expect @starts.count(time => now - time < 86_400) <= 3
 
-  expect @newest().at == @saved().clock
+  expect @newest().at == memory_of(@bench).clock
   expect (@newest().event is :cut | :finished_shutdown) == (@bench.presses.cuts > earlier.cuts)
 }
 
@@ -293,7 +283,7 @@ fn Audit.check_account(self, entry: Entry) {
 
 // This reads the chip, since a save that lost power may have got far enough to count.
 fn Audit.check_incidents(edit self) {
-  :saved(state) = @contents() else return
+  :saved(state) = contents_of(@bench) else return
   if state.history != @history {
     entry = state.history.get(state.history.size() - 1)
     if entry.event is :first_start | :memory_lost { @log.clear() }
@@ -305,7 +295,7 @@ fn Audit.check_incidents(edit self) {
 }
 
 fn Audit.check_timings(edit self, entry: Entry) {
-  learned = @saved().timings
+  learned = memory_of(@bench).timings
 
   // A start may find less than was saved, if the chip is damaged, or more, if a save was cut short.
   is_start = entry.event is :first_start | :restarted | :memory_lost
@@ -625,7 +615,7 @@ test "the incidents are right if the board loses power at any write in five of t
       audit.pass(1000)  // Each brownout may make the five minutes of health begin again.
     }
 
-    expect audit.saved().incidents.count == 5
+    expect memory_of(audit.bench).incidents.count == 5
     if audit.bench.chip.brownouts.size < 2 { struck += 1 }
   }
 
@@ -667,5 +657,5 @@ test "a server that restarts itself every half hour isn't taken for a loop" {
   audit.apply(:defect(:both, :restarts(:running)))
   audit.apply(:owner(:reboot))
   audit.pass(86_400)
-  expect audit.bench.presses == Presses {} and audit.saved().history.is_full
+  expect audit.bench.presses == Presses {} and memory_of(audit.bench).history.is_full
 }

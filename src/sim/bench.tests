@@ -1,30 +1,5 @@
 import /src/history { Event }
-import /src/memory { Memory }
-
-// Lines are separated by semicolons.
-fn played(lines: Str) -> Bench {
-  var bench = Bench.new(Chip {})
-  bench.play(scenario.parse(lines.replace(";", "\n")), _ => {})
-  bench
-}
-
-fn Bench.saved(self) -> Memory {
-  contents = with Eeprom = copy @chip { storage.load() }
-  :saved(state) = contents else panic("nothing was saved")
-  state
-}
-
-// What the board recorded after its first start.
-fn Bench.events(self) -> List<Event> {
-  kept = @saved().history
-  List.filled_by(kept.size() - 1, i => kept.get(i + 1).event)
-}
-
-fn expect_story(lines: Str, events: [Event], status: Status = :running) {
-  bench = played(lines)
-  expect bench.events() == events
-  expect bench.server.status() == status
-}
+import /src/stories/player { events_of, expect_story, memory_of, play, played, timeline }
 
 test "a hang gets no rougher a remedy than it needs" {
   expect_story("1h hang services", [:asked, :powered_on, :recovered])
@@ -73,18 +48,18 @@ test "five minutes of health ends an incident, even if the board pressed nothing
   outage: List<Event> = [:restarted, :off_after_outage, :resumed]
   expect_story(lines, outage + [Event.recovered])
   expect_story("{lines}; 2h3m board-restart", outage + [Event.restarted, :recovered])
-  expect played("{lines}; 2h5m end").saved().incidents.open() is not none
+  expect memory_of(played("{lines}; 2h5m end")).incidents.open() is not none
 }
 
 test "a wait, a reboot or a shutdown is no incident, but a wait for the limit is" {
-  expect played("1h overload 10m; 2h reboot; 3h shutdown").saved().incidents.count == 0
-  found = played("1h trip; 2h trip; 3h trip; 4h trip; 5h end").saved().incidents
+  expect memory_of(played("1h overload 10m; 2h reboot; 3h shutdown")).incidents.count == 0
+  found = memory_of(played("1h trip; 2h trip; 3h trip; 4h trip; 5h end")).incidents
   expect found.count == 4 and found.open()?.cause.event == :at_limit
 }
 
 test "a board that loses its memory forgets its incidents" {
   lines = "1h trip; 2h hang kernel; 2h3m corrupt 9; 2h3m corrupt 265; 2h3m board-restart; 2h4m end"
-  expect played(lines).saved().incidents.count == 0
+  expect memory_of(played(lines)).incidents.count == 0
 }
 
 const memory_loss = "1h corrupt 9; 1h corrupt 265; 1h board-restart"
@@ -114,9 +89,9 @@ test "a board that has lost its memory remembers seeing the server on from the s
 test "a broken or looping image gives way to the spare, until the owner shuts down" {
   lines = "1h {each("break", "loop")} main {each("loader", "services")}; 1h reboot"
   bench = played(lines)
-  expect bench.events() == [:reset, :cut, :powered_on, :chose_spare, :recovered]
+  expect events_of(bench) == [:reset, :cut, :powered_on, :chose_spare, :recovered]
   expect bench.server.status() == :running and bench.server.image == :spare
-  expect bench.saved().timings.laps == [0, 0, 0, 0]
+  expect memory_of(bench).timings.laps == [0, 0, 0, 0]
   expect played("{lines}; 5h repair main; 6h shutdown; 7h tap-button").server.image == :main
 }
 
@@ -147,15 +122,15 @@ test "only resets for a lost heartbeat count toward the other image" {
 
 test "after the third reset, the count begins again on the other image" {
   bench = played("1h usual running 12m; 1h break both running; 1h reboot; 2h15m end")
-  changes = bench.events().filter(event => event is :reset | :chose_spare | :chose_main)
+  changes = events_of(bench).filter(event => event is :reset | :chose_spare | :chose_main)
   expect changes.last_items(4) == [:chose_spare, :reset, :reset, :chose_main]
 }
 
 test "the remedies after the third reset follow as after a plain one, even at the limit" {
   lines = "1h break spare kernel; {two_resets}; 1h40m hang kernel"
-  expect played(lines).events().last_items(5)
+  expect events_of(played(lines)).last_items(5)
     == [:chose_spare, :cut, :powered_on, :chose_main, :recovered]
-  expect played("1m trip; 10m trip; 20m trip; {lines}").events().last_items(3)
+  expect events_of(played("1m trip; 10m trip; 20m trip; {lines}")).last_items(3)
     == [:chose_spare, :chose_main, :recovered]
 }
 
@@ -185,12 +160,6 @@ test "a disk check may take days, but one that has stopped is reset after an hou
   expect_story("1h slow disk-check 6d; 1h reboot; 7d end", [:waited, :booted])
   expect_story("1h stall disk-check; 1h reboot; 2h end", [], :hung)
   expect_story("1h stall disk-check; 1h reboot", [:reset, :recovered])
-}
-
-fn timeline(lines: Str) -> Text {
-  var bench = Bench.new(Chip {}), text = ""
-  bench.play(scenario.parse(lines.replace(";", "\n")), line => text.add(line))
-  text
 }
 
 test "the account of a boot's time includes its disk check" {
@@ -249,7 +218,7 @@ test "finishing a shutdown counts toward the limit, and waits for it with no inc
   lines =
     [1, 3, 5, 7].map(h => "{h}h stall halting; {h}h shutdown; {h + 1}h30m tap-button").join(";")
   expect finish_times(lines) == ["0d 02:00:00", "0d 04:00:00", "0d 06:00:00", "1d 02:00:00"]
-  expect played(lines).saved().incidents.count == 0
+  expect memory_of(played(lines)).incidents.count == 0
 }
 
 test "finishing a shutdown waits until a disk check has ended, or been still for an hour" {
@@ -341,7 +310,7 @@ test "a server that was cut stays off, whatever happens to the board" {
   later = each("board-restart", "board-off 1h", "outage 1m", "corrupt 2; 2h1s board-restart")
   bench = played("{each(hangs, comes_back)}; 2h1s {later}")
   expect bench.server.status() == :off and bench.presses == Presses { cuts: 1 }
-  expect bench.events().last_items(2) == [:finished_shutdown, :restarted]
+  expect events_of(bench).last_items(2) == [:finished_shutdown, :restarted]
 }
 
 test "a server that was cut stays off, though one damaged byte and a brownout lose the memory" {
@@ -353,7 +322,7 @@ test "a server that was cut is watched once it's started, however soon, and even
   start = each("2h1s tap-button", "2h1s board-off 10m; 2h5m tap-button")
   bench = played("{each(hangs, comes_back)}; 2h break main kernel; {start}")
   expect bench.server.status() == :running and bench.server.image == :spare
-  expect bench.events().count(event => event is :finished_shutdown) == 1
+  expect events_of(bench).count(event => event is :finished_shutdown) == 1
 }
 
 test "losing power at any write as it finishes a shutdown never has the board revive the server" {
@@ -363,8 +332,8 @@ test "losing power at any write as it finishes a shutdown never has the board re
   for writes in 0..200 {
     bench = played("{lines}; 2h brownout {writes}; 4h end")
     expect bench.server.status() == :off and bench.presses == Presses { cuts: 1 }
-    expect bench.events().count(event => event is :shut_down) == 1
-    if bench.events().count(event => event is :finished_shutdown) == 2 { lost_cuts += 1 }
+    expect events_of(bench).count(event => event is :shut_down) == 1
+    if events_of(bench).count(event => event is :finished_shutdown) == 2 { lost_cuts += 1 }
     if writes == 199 { expect bench.chip.brownouts.size == 1 }  // That's past the last write.
   }
 
@@ -394,9 +363,7 @@ test "the timeline has just the presses that were made, whichever write the boar
   trouble =
     each(hangs, comes_back, "1h trip", "1h hang hardware", "1h break main kernel; 1h reboot")
   for writes in 0..400 {
-    var bench = Bench.new(Chip {}), text = ""
-    lines = "{trouble}; 1h brownout {writes}; 3h10m end"
-    bench.play(scenario.parse(lines.replace(";", "\n")), line => text.add(line))
+    (bench, text) = play("{trouble}; 1h brownout {writes}; 3h10m end")
     expect presses_in(text) == bench.presses and bench.presses != Presses {}
     if writes == 399 { expect bench.chip.brownouts.size == 1 }  // That's past the last write.
   }
@@ -437,7 +404,7 @@ test "failed boots leave the timings as they were" {
   fault =
     each("break both services", "loop both services", "break both running", "loop both running")
   bench = played("1m reboot; 1h usual kernel 40s; 1h {fault}; 1h reboot")
-  expect bench.saved().timings.laps == [20, 4, 12, 25] and bench.presses.cuts > 0
+  expect memory_of(bench).timings.laps == [20, 4, 12, 25] and bench.presses.cuts > 0
 }
 
 test "restarting the board, or damaging its memory, buys no more power cycles" {
