@@ -7,6 +7,10 @@ import /src/sim/scenario
 import /src/sim/server { Status }
 import /src/storage { Contents, Eeprom }
 
+// Two shutdowns that never end by themselves. In the second, the server comes back and then hangs.
+pub const hangs = "1h stall halting; 1h shutdown"
+pub const comes_back = "1h loop main halting; 1h break main kernel; 1h shutdown"
+
 // Returns the bench as the scenario left it, and the timeline. Lines are separated by semicolons.
 pub fn play(lines: Str) -> (Bench, Text) {
   var bench = Bench.new(Chip {}), text = ""
