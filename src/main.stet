@@ -113,7 +113,7 @@ fn print_incidents(path: Path, should_clear: Bool) {
   }
 }
 
-fn main() -> u8 {
+pub fn main() -> u8 {
   command = cli.read<Command>("reviver") catch e { return cli.report(e) }
   {
     match command {
