@@ -1,50 +1,33 @@
 import random
 import /src/history { Entry, History }
 import /src/incident_model { Logged }
-import /src/signals { Reading, Stage, Wires }
+import /src/memory { Memory }
+import /src/signals { Stage, Wires }
 import /src/stories/player { contents_of, memory_of }
 import /src/timings { Timings }
+import ./audit/activity { Activity }
+import ./audit/shutdown { Shutdown }
+import ./audit/waits { Waits }
 import ./bench { Bench, Outcome, Presses }
 import ./chip { Chip }
 import ./scenario { Happening, Images }
 import ./server { Hang, Owner, Server, Status }
 
-// Checks the rules in NOTES.md against what the server was really doing, and by real time.
+// Checks the rules in NOTES.md and README.md against what the server was really doing, and by real
+// time. Here and in audit/, a `follow` method keeps the books, and a `check` only reads them.
 type Audit {
   bench: Bench = Bench.new(Chip {}),
-  cuts: List<Int> = [],
-  starts: List<Int> = [],
-  // A shutdown stands until the owner starts the server, or it has been back up for five minutes.
-  typed_shutdown: Bool = false,
-  pressed_button: Bool = false,
-  shut_down_at: Int = 0,
-  // The readings in a row in which the board has seen it still on since then.
-  lingered_for: Int = 0,
-  // Whether it was shut down, or off in an outage, and the board hasn't seen it on since.
-  may_stay_off: Bool = false,
-  // Whether the board has saved a shutdown, and hasn't seen the server off, booting or running
-  // since.
-  is_going_down: Bool = false,
-  // Whether it then found the server booting or running, and hasn't seen it off or healthy since.
-  has_come_back: Bool = false,
+  server: Activity = Activity {},
+  shutdown: Shutdown = Shutdown.new(),
+  waits: Waits = Waits.new(),
+  // The readings that the board has had since it last started.
+  watched_for: Int = 0,
   // Whether the board has lost its memory, and hasn't seen the server on since.
   is_unaware: Bool = false,
-  watched_for: Int = 0,
-  last_check_progress: Int = -3600,
-  last_in_check: Int = -3600,
-  running_for: Int = 0,
-  up_for: Int = 0,
+  // When the board cut the power, and when it switched the server on.
+  cuts: List<Int> = [],
+  starts: List<Int> = [],
   timings: Timings = Timings {},
-  previous: Reading = Reading { code: 0xE0, milliamps: 1800 },
-  // When the server last moved on, or the board last pressed something or started.
-  wait_began: Int = 0,
-  overloaded_for: Int = 0,
-  unfinished_boots: Int = 0,
-  is_second_attempt: Bool = false,
-  // The resets of a running server that have led to neither lasting health nor another image.
-  futile_resets: Int = 0,
-  // The seconds that the latest boot really spent in each stage.
-  boot_seconds: [Int; 8] = [0; 8],
   // Every entry that has been saved since the memory was new, and the history when it was read.
   log: List<Logged> = [],
   history: History = History {},
@@ -57,92 +40,56 @@ fn Audit.newest(self) -> Entry {
 
 fn Audit.apply(edit self, happening: Happening) {
   was_off = @bench.server.status() is :off
-  if not @bench.apply(happening) { return }
-  is_down = was_off or @typed_shutdown or @pressed_button or @has_come_back
-  if happening is :owner(:shutdown | :tap_button) and not is_down { @shut_down_at = @bench.now }
-  if happening is :owner(:shutdown) { @lingered_for = 0 }
-  match happening {
-    :owner(:shutdown) => @typed_shutdown = true
-    :owner(:tap_button | :hold_button) => {
-      @pressed_button = not was_off
-      if was_off { @typed_shutdown = false }
-    }
-    :outage(_) => if was_off { @may_stay_off = true }
-    else => {}
-  }
-
-  if @typed_shutdown or @pressed_button { @may_stay_off = true }
+  if @bench.apply(happening) { @shutdown.follow_happening(@bench.now, happening, was_off) }
 }
 
 fn Audit.pass(edit self, seconds: Int) {
   for _ in 0..seconds {
-    status = @bench.server.status()
     reading = with Wires = copy @bench.server { Wires.read() }
-    previous = @previous
-    @follow_server(status, reading)
+    @server.follow(@bench.now, @bench.server.status(), reading)
+    @waits.follow_server(@bench.now, @server)
 
     earlier = @bench.presses
-    clock = @bench.board?.memory.clock
-    was_awake = clock is not none
-    was_damaged = not was_awake and contents_of(@bench) is :damaged
-    outcome = @bench.run_board()
-    has_power = outcome.mishap is not some(:lost_power)
-    if was_damaged and outcome != Outcome {} { @lose_memory() }
-    if not was_awake {
-      @wait_began = @bench.now
-      @futile_resets = 0
+    outcome = @run_board()
+    @shutdown.follow_second(@bench, @server, @watched_for)
+
+    if outcome != Outcome {} and contents_of(@bench) is :saved(state) {
+      @follow_history(state)
+      incident_model.expect_agreement(state.incidents, @log, state.clock)
     }
 
-    @watched_for = if was_awake and has_power { @watched_for + 1 } else { 0 }
-    if clock is some(last) and (has_power or @has_saved_since(last)) {
-      @follow_reading(previous, reading)
-    }
-
-    @follow_shutdown(status, reading)
-
-    if outcome != Outcome {} { @check_incidents() }
     if outcome.entry is some(entry) { @check_account(entry) }
-    if @bench.presses != earlier {
-      expect outcome.entry == @newest()  // which is what the timeline prints
-      if @newest().event is :finished_shutdown {
-        @check_finish(earlier)
-      } else {
-        @check_wait(status, reading.stage())
-        @check_persistence(reading.stage())
-      }
-
-      @check_press(earlier, status is not :off and reading.stage() is :disk_check)
+    if @bench.presses != earlier { @audit_press(outcome, earlier) }
+    if outcome.entry is some(entry) {
+      @check_timings(entry)
+      @timings = memory_of(@bench).timings
     }
 
-    if outcome.entry is some(entry) { @check_timings(entry) }
-    @check_lingering(reading)
+    @shutdown.check_lingering(@bench, @server, @waits.began)
     @bench.advance()
   }
 }
 
-// The simulated server's codes never go round in a circle, so any change is a move forward.
-fn Audit.follow_server(edit self, status: Status, reading: Reading) {
-  @running_for = if status is :running { @running_for + 1 } else { 0 }
-  @up_for = if status is :running | :overloaded { @up_for + 1 } else { 0 }
-  @overloaded_for = if status is :overloaded { @overloaded_for + 1 } else { 0 }
-  if status is :checking_disks { @last_check_progress = @bench.now }
-  if reading.stage() is :disk_check { @last_in_check = @bench.now }
-
-  previous = replace(edit @previous, reading)
-  has_switched = reading.is_on() != previous.is_on()
-  if has_switched or reading.code != previous.code or reading.heartbeat { @wait_began = @bench.now }
-  if reading.is_on() and (has_switched or reading.code < previous.code) {
-    @unfinished_boots += 1
-    @boot_seconds.fill(0)
+// Gives the board its turn, and follows what it has seen and what it has forgotten.
+fn Audit.run_board(edit self) -> Outcome {
+  clock = @bench.board?.memory.clock
+  was_awake = clock is not none
+  was_damaged = not was_awake and contents_of(@bench) is :damaged
+  outcome = @bench.run_board()
+  if not was_awake { @waits.follow_restart(@bench.now) }
+  if was_damaged and outcome != Outcome {} {
+    @is_unaware = true
+    @shutdown.follow_lost_memory()
   }
 
-  @boot_seconds[Int(reading.stage())] += 1
-  if status is :off | :shutting_down or @running_for > 305 { @unfinished_boots = 0 }
+  has_power = outcome.mishap is not some(:lost_power)
+  @watched_for = if was_awake and has_power { @watched_for + 1 } else { 0 }
+  if clock is some(last) and (has_power or @has_saved_since(last)) {
+    @shutdown.follow_reading(@server, @watched_for, @is_unaware)
+    if @server.reading.is_on() { @is_unaware = false }
+  }
 
-  // The board may count a short gap in the heartbeat as health, so this errs toward a first
-  // attempt.
-  if reading.is_deliberate() or @up_for >= 240 { @is_second_attempt = false }
-  if reading.is_deliberate() or @up_for >= 1800 { @futile_resets = 0 }
+  outcome
 }
 
 // A save that lost power may have got far enough to count.
@@ -150,182 +97,93 @@ fn Audit.has_saved_since(self, clock: Int) -> Bool {
   contents_of(@bench) is :saved(state) and state.clock > clock
 }
 
-fn Audit.lose_memory(edit self) {
-  @is_unaware = true
-  @is_going_down = false
-  @has_come_back = false
+// `state` is from the chip, since a save that lost power may have got far enough to count.
+fn Audit.follow_history(edit self, state: Memory) {
+  if state.history == @history { return }
+  entry = state.history.get(state.history.size() - 1)
+  if entry.event is :first_start | :memory_lost { @log.clear() }
+  @log.push(Logged { entry, image: state.image })
+  @history = state.history
 }
 
-// Takes in a reading that the board has had, and so mustn't forget when it restarts.
-fn Audit.follow_reading(edit self, previous: Reading, reading: Reading) {
-  // With its memory gone, the board has no sign of a shutdown that ended in a restart.
-  if @is_unaware and reading.is_on() {
-    @is_unaware = false
-    if not reading.is_deliberate() { @typed_shutdown = false }
+// `earlier` is the count of presses from before this one.
+fn Audit.audit_press(edit self, outcome: Outcome, earlier: Presses) {
+  entry = @newest()
+  expect outcome.entry == entry  // which is what the timeline prints
+  if entry.event is :finished_shutdown {
+    @shutdown.check_finish(@bench, earlier)
+    @shutdown.follow_finish()
+  } else {
+    @shutdown.check_remedy()
+    @waits.check_remedy(@bench, @server, @timings)
+    @waits.follow_remedy(@bench.now, @server, entry.event)
+    @waits.check_persistence()
   }
 
-  if not reading.is_on() {
-    @is_going_down = false
-    @has_come_back = false
-  } else if reading.is_deliberate() {
-    @is_going_down = true
-  } else if @is_going_down and reading.stage() is not :stopping {
-    // A board that sees the button's latch clear knows that the server has been off.
-    @is_going_down = false
-    @has_come_back = not (previous.pressed_by_hand and @watched_for > 1)
-  }
+  if @bench.presses.cuts > earlier.cuts { @cuts.push(@bench.now) }
+  if @bench.presses.starts > earlier.starts { @starts.push(@bench.now) }
+  @check_press(entry, earlier)
 }
 
-fn Audit.follow_shutdown(edit self, status: Status, reading: Reading) {
-  if @watched_for > 0 and status is :booting | :running { @may_stay_off = reading.is_deliberate() }
-  if @up_for >= 300 { @typed_shutdown = false }
-  if min(@watched_for, @running_for) > 305 { @has_come_back = false }
-
-  // A board that missed the whole shutdown can't know of it.
-  if status is :booting and not (@is_going_down or @has_come_back) { @typed_shutdown = false }
-}
-
-// All that the board may do to a server that's been shut down is to cut it, after an hour.
-fn Audit.check_finish(edit self, earlier: Presses) {
-  expect @bench.presses == Presses { ..earlier, cuts: earlier.cuts + 1 }
-  expect @typed_shutdown or @pressed_button or @has_come_back
-  expect @bench.now - @shut_down_at >= 3600
-
-  // It's now as if the shutdown had worked, even if the owner had started the server unseen.
-  @typed_shutdown = true
-}
-
-// Only a disk check and the ten minutes after it, the limit or a failed save lets a server outlast
-// its shutdown's hour.
-fn Audit.check_lingering(edit self, reading: Reading) {
-  is_shut_down = reading.is_deliberate() or (@typed_shutdown and @has_come_back)
-  is_lingering = is_shut_down and @watched_for > 0 and @bench.server.status() is not :off
-  @lingered_for = if is_lingering { @lingered_for + 1 } else { 0 }
-  if @lingered_for > 3600 and @bench.board is some(running) {
-    still_for = @bench.now - max(@last_check_progress, @wait_began)
-    expect (reading.stage() is :disk_check and still_for <= 3600)
-      or (reading.stage() is not :disk_check and @bench.now - @last_in_check <= 600)
-      or not running.memory.cuts.has_room(running.memory.clock)
-      or running.has_stood_down
-  }
-}
-
-// A remedy has to come after the whole wait in README.md's table, or at the start of a fourth boot.
-fn Audit.check_wait(edit self, status: Status, stage: Stage) {
-  expect not @typed_shutdown and not @pressed_button
-  expect @running_for <= 5  // The first heartbeat may take that long.
-
-  promised = match stage {
-    _ if status is :off => 30
-    :firmware => @boot_wait(0)
-    :loader => @boot_wait(1)
-    :kernel => @boot_wait(2)
-    :services => @boot_wait(3)
-    :disk_check => 3600
-    :running => if @overloaded_for > 7 { 120 + 1800 } else { 120 }
-    :stopping | :halting => 300
-  }
-
-  is_looping = stage is :firmware and @unfinished_boots >= 4
-  if not is_looping { expect @bench.now - @wait_began >= promised }
-  @wait_began = @bench.now
-  @unfinished_boots = 0
-  @is_second_attempt = true
-}
-
-fn Audit.boot_wait(self, index: Int) -> Int {
-  usual = @timings.laps[index]
-  is_unusual = usual == 0 or @is_second_attempt or @bench.server.image is :spare
-  max(3 * usual + 30, if is_unusual { 600 } else { 0 })
-}
-
-// The board doesn't go on resetting an image that keeps losing its heartbeat.
-fn Audit.check_persistence(edit self, stage: Stage) {
-  match @newest().event {
-    :reset if stage is :running => @futile_resets += 1
-    :chose_spare | :chose_main => @futile_resets = 0
-    else => {}
-  }
-
-  expect @futile_resets <= 2
-}
-
-fn Audit.check_press(edit self, earlier: Presses, is_in_check: Bool) {
+fn Audit.check_press(self, entry: Entry, earlier: Presses) {
   now = @bench.now
   expect not @is_unaware
 
   // A working check's disks seek at least every four seconds.
-  if is_in_check { expect now - @last_check_progress >= 3600 - 4 }
+  if @server.status is not :off and @server.reading.stage() is :disk_check {
+    expect now - @server.last_check_progress >= 3600 - 4
+  }
 
-  if @bench.presses.cuts > earlier.cuts { @cuts.push(now) }
-  if @bench.presses.starts > earlier.starts { @starts.push(now) }
   expect @cuts.count(time => now - time < 86_400) <= 3
   expect @starts.count(time => now - time < 86_400) <= 3
 
-  expect @newest().at == memory_of(@bench).clock
-  expect (@newest().event is :cut | :finished_shutdown) == (@bench.presses.cuts > earlier.cuts)
+  expect entry.at == memory_of(@bench).clock
+  expect (entry.event is :cut | :finished_shutdown) == (@bench.presses.cuts > earlier.cuts)
 }
 
 // A boot's time, and a time without progress, have to be what really passed.
 fn Audit.check_account(self, entry: Entry) {
   if entry.event is :booted | :recovered and entry.amount > 0 {
-    expect entry.amount == min(@boot_seconds[..Int(Stage.running)].sum(), 65_535)
+    expect entry.amount == min(@server.boot_seconds[..Int(Stage.running)].sum(), 65_535)
   }
 
   // A board takes its first reading a second after it starts. A working check's disks only seek
   // every few seconds.
   if entry.symptom is some(:silent | :busy) {
-    is_in_check = @previous.stage() is :disk_check
-    began = if is_in_check { max(@wait_began, @last_check_progress) } else { @wait_began }
+    is_in_check = @server.reading.stage() is :disk_check
+    began = if is_in_check { max(@waits.began, @server.last_check_progress) } else { @waits.began }
     expect (min(@bench.now - began, 65_535) - entry.amount).abs() <= if is_in_check { 4 } else { 1 }
   }
 }
 
-// This reads the chip, since a save that lost power may have got far enough to count.
-fn Audit.check_incidents(edit self) {
-  :saved(state) = contents_of(@bench) else return
-  if state.history != @history {
-    entry = state.history.get(state.history.size() - 1)
-    if entry.event is :first_start | :memory_lost { @log.clear() }
-    @log.push(Logged { entry, image: state.image })
-    @history = state.history
-  }
-
-  incident_model.expect_agreement(state.incidents, @log, state.clock)
-}
-
-fn Audit.check_timings(edit self, entry: Entry) {
+fn Audit.check_timings(self, entry: Entry) {
   learned = memory_of(@bench).timings
 
   // A start may find less than was saved, if the chip is damaged, or more, if a save was cut short.
   is_start = entry.event is :first_start | :restarted | :memory_lost
   if learned != @timings and not is_start {
-    expect @up_for >= 300 and @bench.server.image == :main
+    expect @server.up_for >= 300 and @bench.server.image == :main
     for i, stage in [Stage.firmware, :loader, :kernel, :services] {
-      (usual, seen) = (Int(@timings.laps[i]), @boot_seconds[Int(stage)])
+      (usual, seen) = (Int(@timings.laps[i]), @server.boot_seconds[Int(stage)])
       step = (seen - usual).sign() * (seen - usual).abs().ceil_div(4)
       expect learned.laps[i] == if usual == 0 { seen } else { usual + step }
     }
   }
-
-  @timings = learned
 }
 
 // Once the faults stop, the server is revived, unless the board has good reason to leave it.
-fn Audit.check_revival(edit self) {
+fn Audit.audit_revival(edit self) {
   @apply(:defect(:both, none))
   @pass(2 * 86_400)
   if @bench.server.status() is :checking_disks { @pass(86_400) }  // One can take 20 hours.
   status = @bench.server.status()
   expect status is :running
-    or @typed_shutdown
-    or @pressed_button
-    or @has_come_back
+    or @shutdown.stands()
     or (@bench.chip.is_worn_out and @bench.board?.has_stood_down == true)
-    or (status is :off and (@may_stay_off or @is_unaware))
+    or (status is :off and (@shutdown.may_stay_off or @is_unaware))
 
   // Nothing stays open once the server is healthy, or has been shut down.
-  is_settled = @running_for > 305 or (status is :off and @previous.is_deliberate())
+  is_settled = @server.running_for > 305 or (status is :off and @server.reading.is_deliberate())
   if is_settled and @watched_for > 305 and @bench.board?.has_stood_down == false {
     expect @bench.board?.memory.incidents.open() is none
   }
@@ -375,7 +233,7 @@ fn audit_random_run(seed: Int) -> Audit {
     }
   }
 
-  audit.check_revival()
+  audit.audit_revival()
   audit
 }
 
@@ -428,12 +286,12 @@ test "the rules hold in random runs of shutdowns that go wrong" {
       audit.apply(:owner([Owner.shutdown, :shutdown, :tap_button][rng.below(3)]))
       for _ in 0..3 {
         audit.pass(rng.below([20, 400, 2000][rng.below(3)]))
-        if audit.has_come_back { comebacks += 1 }
+        if audit.shutdown.has_come_back { comebacks += 1 }
         audit.apply(random_happening(edit rng))
       }
     }
 
-    audit.check_revival()
+    audit.audit_revival()
   }
 
   expect comebacks >= 200
@@ -474,7 +332,7 @@ test "the rules hold in random runs of shutdowns that outlast their hour" {
       }
 
       audit.pass(3700)
-      if audit.lingered_for > 3600 and audit.cuts.size >= 3 { has_waited = true }
+      if audit.shutdown.lingered_for > 3600 and audit.cuts.size >= 3 { has_waited = true }
       audit.apply(:defect(:both, none))
       audit.apply(:owner(:tap_button))
       audit.pass(rng.below(1000))
@@ -593,7 +451,7 @@ test "a board that has lost its memory switches on no server that it hasn't sinc
 
     audit.apply(:fault(:trip))
     earlier = audit.starts.size
-    audit.check_revival()
+    audit.audit_revival()
     if audit.is_unaware { kept_off += 1 }
     if audit.starts.size > earlier { started += 1 }
   }
@@ -646,7 +504,7 @@ test "a server ends up on its good image, unless the other gives it half an hour
       expect not audit.log.any(line => line.image is :spare)
     } else {
       expect audit.bench.presses.resets <= 3
-      expect audit.bench.server.image == :spare and audit.running_for > 3600
+      expect audit.bench.server.image == :spare and audit.server.running_for > 3600
     }
   }
 }
