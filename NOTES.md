@@ -17,23 +17,24 @@
 ### Waits and remedies
 - A stuck disk check whose disks keep seeking is waited on forever.
 - A boot code that falls back isn't progress, unless it's the firmware's, it follows a disk check, or it's the first move after the board pressed something.
-- My shutdown, or five minutes of health, makes the board begin again from the gentlest remedy.
+- My shutdown, or the server becoming healthy, makes the board begin again from the gentlest remedy.
 - The spare image stays selected until I next shut the server down, or it fails too.
 - A reset for a lost heartbeat counts toward the third whether the power draw was flat or showed work. A reboot, a trip, a shutdown that the board asked for and a reset during a boot neither add to that count nor clear it. After the third, the remedies follow as after a plain reset.
 - Switching on a server that lost power, or that shut down at the board's request, counts toward the limit.
 
 ### Timings
-- A boot has failed unless it ends in five minutes of steady heartbeat. The first good boot sets the timings, and each later one moves them a quarter of the way.
+- The first good boot sets the timings, and each later one moves them a quarter of the way.
 - A boot isn't learned if it's from the spare image, the board missed its start, its codes fell back to an earlier stage, or a stage took over an hour. A disk check's time is never learned, though the account includes it in the boot's.
 
 ### My shutdown
 - A shutdown is deliberate if the server posts a halting code, or someone presses the case's button.
-- Once the board has seen the server off, a start is mine, even across restarts of the board. If it then finds the server off again, or showing a reboot's codes, without having seen it start, it leaves it alone, with no cut, even if it has tripped or that reboot has hung. That includes a run that begins with `0s trip`, after one that ended in a shutdown.
+- Once the board has seen the server off, a start is mine, even across restarts of the board.
+- If I shut the server down and start it again while the board has no power, and the board next finds it off or showing a reboot's codes, it leaves it alone, with no cut, even if it has tripped or that reboot has hung. That includes a run that begins with `0s trip`, after one that ended in a shutdown.
 - A server that the board finds booting or running before it has seen it off has come back, even if I started it while the board had no power, or within a second of it halting. After the case's button it hasn't, if the board is awake to see the button's latch clear.
 - A server that came back isn't revived, even if it hangs or loses power. It's cut when its time is up, even if its heart has begun to beat.
 - The hour begins with the shutdown's entry, and is dropped if the board sees the server off or goes back to watching it. Only two things begin it again: a second `shutdown` command to a server that came back, and a restart of the board. After a restart it runs from the board's first reading, except that a board which finds a reboot's codes waits for the boot before it begins the hour.
-- If the server is in a disk check when the hour is up, it gets 10 more minutes from that check's end, however it ends. An hour that begins again can earn them again.
-- The cut needs no power-on to be left. It waits, with no entry, until the limit allows a cut, and until a disk check has ended or been still for an hour. Its entry says "1h" however late it comes, and takes the place of any other in that second. The server going off makes no entry.
+- The 10 minutes that a disk check earns run from its end, however it ends. An hour that begins again can earn them again.
+- The cut needs no power-on to be left. It makes no entry while it waits for the limit or a disk check. Its entry says "1h" however late it comes, and takes the place of any other in that second. The server going off makes no entry.
 
 ### Outages and a lost memory
 - A mains outage wipes the signs of a deliberate shutdown, so the board leaves off a server that it then finds off, even if it had switched it off itself, or was waiting for the limit. A server that was on before the outage starts by itself.
@@ -57,4 +58,4 @@
 ### The EEPROM file
 - `--eeprom` takes any file of exactly 512 bytes that isn't the board's for a damaged chip, and overwrites it. `incidents` never writes one that's blank, damaged, missing or the wrong size.
 - If another run or a `--clear` changed the file meanwhile, it's left as that one saved it.
-- A version 1 file opens with no incidents even if the server was in trouble at the time. A run or a `--clear` saves it as version 2.
+- A version 1 file opens with no incident, even if the server was in trouble at the time. A run or a `--clear` saves it as version 2.

@@ -46,6 +46,25 @@ test "the history and the limit last from one run to the next" with scenarios {
   })
 }
 
+const readme: [u8] = embed "../README.md"
+
+// Whether README.md shows this command, followed by all of this output.
+fn readme_shows(command: Str, output: Str) -> Bool {
+  lines = output.lines().map(line => if line.is_empty() { "\n" } else { "    {line}\n" })
+  readme.contains("    $ {command}\n{lines.join("")}\n")
+}
+
+test "the example in README.md runs as shown" with scenarios {
+  with_tool(() => {
+    played = run_command("run - --eeprom board", input: "1h hang kernel\n2h end\n").stdout
+    expect readme_shows(
+      `printf '1h hang kernel\n2h end\n' | tmp/main run - --eeprom tmp/board`,
+      played,
+    )
+    expect readme_shows("tmp/main incidents tmp/board", run_command("incidents board").stdout)
+  })
+}
+
 const samples = embed "../scenarios/"
 
 test "the sample scenarios can be read" {
