@@ -1,16 +1,16 @@
 // The owner's shutdown, from its first sign until the board watches the server again. All that the
 // board presses meanwhile is the cut that finishes a shutdown which has outlasted its hour.
 //
-//   the stance   what ends it                                       the next stance
-//   any          a sign of a shutdown                               going_down, or seen_off if it's off
-//   going_down   the server is off                                  seen_off
-//                it's booting or running                            came_back
-//                the same, but the button's latch has cleared       watching
-//   came_back    the server is off                                  seen_off
-//                it has been healthy for five minutes               watching
-//                the board saves a cut                              finishing
-//   finishing    as for came_back, since the cut may not be made
-//   seen_off     the server is booting or running                   watching
+//   the stance   what ends it                                   the next stance
+//   any          a sign of a shutdown                           going_down, or seen_off if it's off
+//   going_down   the server is off                              seen_off
+//                it's booting or running                        came_back
+//                the same, but the button's latch has cleared   watching
+//   came_back    the server is off                              seen_off
+//                it has been healthy for five minutes           watching
+//                the board saves a cut                          finishing
+//   finishing    as for came_back, since the board may lose power before it makes that cut
+//   seen_off     the server is booting or running               watching
 part of board
 
 // Takes the whole of a second in which the server shows a sign of a shutdown, or is shut down.
