@@ -352,9 +352,11 @@ fn Board.entry(
   Entry { at: u32(@memory.clock), event, code: reading.code, symptom, amount }
 }
 
-// Returns the entry only if the board wasn't waiting already.
-fn Board.wait_for_limit(edit self, entry: Entry) -> Entry? {
-  if replace(edit @memory.stance, :at_limit) is :at_limit { none } else { entry }
+// One wait makes one entry. A server that's off has no symptom.
+fn Board.wait_for_limit(edit self, reading: Reading, symptom: Symptom?) -> Entry? {
+  if @memory.stance is :at_limit { return none }
+  @memory.stance = :at_limit
+  @entry(:at_limit, reading, symptom, if symptom is none { 0 } else { @watch.quiet })
 }
 
 fn Board.close_case(edit self, reading: Reading) -> Entry? {
@@ -382,9 +384,10 @@ fn Board.excuse(edit self, reading: Reading, symptom: Symptom) -> Entry? {
 fn Board.intervene(edit self, reading: Reading, symptom: Symptom) -> Entry? {
   now = @memory.clock
   room = Room { to_cut: @memory.cuts.has_room(now), to_start: @memory.starts.has_room(now) }
-  chosen = remedy.choose(reading.stage(), symptom, @memory.tried, @heartbeat_resets, room)
+  stage = reading.stage()
+  chosen = remedy.choose(stage, symptom, @memory.tried, @heartbeat_resets, room)
   event: Event = match chosen {
-    :wait => return @wait_for_limit(@entry(:at_limit, reading, symptom, @watch.quiet))
+    :wait => return @wait_for_limit(reading, symptom)
     :ask => :asked
     :reset => :reset
     :cut => {
@@ -399,16 +402,14 @@ fn Board.intervene(edit self, reading: Reading, symptom: Symptom) -> Entry? {
 
   entry = @entry(event, reading, symptom, @watch.quiet)
   @memory.tried = remedy.with_attempt(@memory.tried, chosen)
-  @heartbeat_resets = remedy.heartbeat_resets_after(@heartbeat_resets, chosen, reading.stage())
+  @heartbeat_resets = remedy.heartbeat_resets_after(@heartbeat_resets, chosen, stage)
   @memory.stance = if chosen is :ask | :cut { :cycling } else { :watching }
   @start_over()
   entry
 }
 
 fn Board.power_on(edit self, reading: Reading) -> Entry? {
-  if not @memory.starts.has_room(@memory.clock) {
-    return @wait_for_limit(@entry(:at_limit, reading))
-  }
+  if not @memory.starts.has_room(@memory.clock) { return @wait_for_limit(reading, none) }
 
   entry = @entry(if @memory.stance is :cycling { :powered_on } else { :power_restored }, reading)
   @memory.starts = @memory.starts.spent(@memory.clock)
